@@ -1,0 +1,13 @@
+# Notes
+
+## Open questions
+- **How does the producer agree on the sample without the secret?** SPEC.md has producer and consumer pick the same rows, but gives the secret only to the consumer and the auditor. Whoever has the secret can predict the sample, so we take it that the producer gets the list of chosen rows, or the retired secret, only after it has handed over its rows. The package doesn't exchange or rotate secrets.
+- **Should a key's fate change from one audit to the next?** SPEC.md says that it depends only on the secret, the key and the rate, so it doesn't. A producer that learns which rows were checked therefore knows those keys' fates until the secret changes. README.md tells callers to use a new secret for each audit.
+
+## Rules that must always hold
+1. Two different keys never encode to the same bytes, so a crafted key can't borrow another row's fate.
+2. Everyone with the same secret and rate picks the same rows, whether they check one row or a batch, in any order and with any version of this package.
+3. A rate of zero selects nothing, a rate of a million selects everything, and a rate between them selects about that share.
+4. Raising the rate never unselects a row.
+5. A batch gives back exactly its selected rows, and its counts of rows seen and chosen are true.
+6. The secret is never printed or logged, and without it nobody can tell which rows will be checked.
