@@ -6,6 +6,8 @@ pub module
 must be proved
 must not panic
 
+import codec
+import siphash
 import ./src/keys
 
 // One part of a row's composite key: `:int(n)`, `:text(s)` or `:bytes(b)`.
@@ -19,3 +21,39 @@ pub fn encode(key: [Field]) -> List<u8> {
   keys.write(edit bytes, key)
   bytes
 }
+
+sealed Hidden
+
+// What decides the sample. It can't be printed, logged, compared or read back. Keep it from the
+// producer, and use a new one for each audit.
+pub type Secret { bytes: Hidden<[u8; 16]> }
+
+// These hold nothing of the input, since a mistyped secret is most of the real one.
+pub type InvalidSecret = wrong_size | not_hex
+
+InvalidSecret is Shown {
+  fn text(self) -> LogLine {
+    match self {
+      :wrong_size => "a sampling secret has to be 16 bytes, which is 32 hex digits"
+      :not_hex => "a sampling secret has to be written as pairs of hex digits"
+    }
+  }
+}
+
+// Makes a secret from 16 bytes, which have to be random, as those of `Random.bytes(16)` are.
+pub fn Secret.from_bytes(bytes: [u8]) -> Secret fails InvalidSecret {
+  claim fails == (bytes.size != 16)
+
+  if bytes.size != 16 { fail :wrong_size }
+  var array = [u8(0); 16]
+  array.copy_from(bytes)
+  Secret { bytes: Hidden(array) }
+}
+
+// Reads a secret from 32 hex digits in either case, and ignores whitespace around them.
+pub fn Secret.from_hex(text: Str) -> Secret fails InvalidSecret {
+  Secret.from_bytes(codec.from_hex(text.trim()) else fail :not_hex)
+}
+
+// This is the only place that opens a secret.
+fn Secret.hash(self, encoded: [u8]) -> u64 { siphash.siphash(reveal @bytes, encoded) }

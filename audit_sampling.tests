@@ -29,3 +29,33 @@ test "keys that are crafted to look alike get different bytes" {
   expect encode([:int(1), :int(2)]) != encode([:bytes(encode([:int(1), :int(2)]))])
   expect encode([:bytes([0]), :bytes([0])]) != encode([:bytes([0, 3, 1, 0])])
 }
+
+// The key of the test vectors that SipHash's authors published.
+const sample_hex = "000102030405060708090a0b0c0d0e0f"
+
+test "the hash is SipHash-2-4, however the secret was written" {
+  secret = match each(0..3) {
+    0 => Secret.from_bytes(List.filled_by(16, i => u8(i)))
+    1 => Secret.from_hex(sample_hex)
+    else => Secret.from_hex(" {sample_hex.upper_ascii()}\r\n")
+  }
+
+  expect secret.hash([]) == 0x726f_db47_dd0e_0e31
+  expect secret.hash(List.filled_by(15, i => u8(i))) == 0xa129_ca61_49be_45e5
+}
+
+test "a secret of the wrong size is refused" {
+  size = each(0, 1, 15, 17, 32)
+  expect Secret.from_bytes(List.filled(size, u8(7))) fails :wrong_size
+  expect Secret.from_hex("07".repeat(size)) fails :wrong_size
+}
+
+test "a secret that isn't hex is refused" {
+  text = each(sample_hex[1..], "0x{sample_hex[2..]}", "sixteen letters!", "00 {sample_hex[2..]}")
+  expect Secret.from_hex(text) fails :not_hex
+}
+
+expect "{InvalidSecret.wrong_size}"
+  == "a sampling secret has to be 16 bytes, which is 32 hex digits"
+
+expect "{InvalidSecret.not_hex}" == "a sampling secret has to be written as pairs of hex digits"
