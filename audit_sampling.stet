@@ -57,3 +57,34 @@ pub fn Secret.from_hex(text: Str) -> Secret fails InvalidSecret {
 
 // This is the only place that opens a secret.
 fn Secret.hash(self, encoded: [u8]) -> u64 { siphash.siphash(reveal @bytes, encoded) }
+
+const million = 1_000_000
+
+// Room for most keys, so that their buffer needn't grow. It isn't a limit.
+const typical_key_size = 128
+
+// The share of rows to select, in parts per million. Check a number from outside with `Rate.of`.
+pub type Rate = Int where 0 <= it <= million
+
+// Whether a hash is in the lowest `rate` millionths of all hashes. The threshold for a million is
+// 2^64, which no u64 holds, so this scales the hash down instead.
+fn is_below_threshold(hash: u64, rate: Rate) -> Bool {
+  claim result == (Int(hash) * 1_000_000 < rate * (1 << 64))
+
+  hash.mul_high(million) < u64(rate)
+}
+
+// Picks rows by their keys. It remembers nothing of the rows that it has seen.
+pub type Sampler { secret: Secret, pub readonly rate: Rate }
+
+pub fn Sampler.new(take secret: Secret, rate: Rate) -> Sampler { Sampler { secret, rate } }
+
+// Whether the row with this key is in the sample.
+pub fn Sampler.selects(self, key: [Field]) -> Bool {
+  claim result == is_below_threshold(@secret.hash(encode(key)), @rate)
+
+  var scratch = List<u8>()
+  scratch.reserve(typical_key_size)
+  keys.write(edit scratch, key)
+  is_below_threshold(@secret.hash(scratch), @rate)
+}

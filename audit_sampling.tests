@@ -59,3 +59,64 @@ expect "{InvalidSecret.wrong_size}"
   == "a sampling secret has to be 16 bytes, which is 32 hex digits"
 
 expect "{InvalidSecret.not_hex}" == "a sampling secret has to be written as pairs of hex digits"
+
+fn sampler_at(rate: Rate) -> Sampler { Sampler.new(Secret.from_hex(sample_hex), rate) }
+
+fn is_first_selected_at(key: [Field], rate: Rate) -> Bool {
+  sampler_at(rate).selects(key) and not sampler_at(rate - 1).selects(key)
+}
+
+// These rates came from a separate implementation, in Python. If this fails, two parties with
+// different versions of the package would pick different rows.
+test "each key enters the sample at its known rate" {
+  expect is_first_selected_at([], 447_020)
+  expect is_first_selected_at([:int(0)], 758_607)
+  expect is_first_selected_at([:int(-1)], 427_293)
+  expect is_first_selected_at([:text("é")], 802_744)
+  expect is_first_selected_at([:bytes([0, 255])], 814_904)
+  expect is_first_selected_at([:int(7), :text("eu"), :bytes([9])], 768_379)
+  expect is_first_selected_at([:text("x".repeat(300)), :int(1)], 350_174)
+}
+
+test "the threshold is exact" {
+  (rate, first_left_out) = each(
+    (1, u64(0x10c6_f7a0_b5ee)),
+    (500_000, u64(0x8000_0000_0000_0000)),
+    (999_999, u64(0xffff_ef39_085f_4a13)),
+  )
+
+  expect is_below_threshold(first_left_out - 1, rate)
+  expect not is_below_threshold(first_left_out, rate)
+}
+
+expect not is_below_threshold(0, 0)
+expect is_below_threshold(u64.max_value(), 1_000_000)
+expect Rate.of(-1) is none and Rate.of(1_000_001) is none
+
+// Whether a count is within four standard deviations of what chance would give.
+fn is_plausible(count: Int, trials: Int, chance: F64) -> Bool {
+  mean = F64(trials) * chance
+  (F64(count) - mean).abs() <= 4.0 * (mean * (1.0 - chance)).sqrt()
+}
+
+test "the share of consecutive ids that's selected is about the rate" {
+  rate = each(1000, 100_000, 500_000, 990_000)
+  sampler = sampler_at(rate)
+  var chosen = 0
+  for id in 0..50_000 { chosen += Int(sampler.selects([:int(id)])) }
+  expect is_plausible(chosen, 50_000, F64(rate) / 1e6)
+}
+
+test "a guess that's wrong in one byte of the secret predicts no better than chance" {
+  var guess = List.filled_by(16, i => u8(i))
+  guess[each(0..16)] ^= 1
+  real = sampler_at(500_000)
+  guessed = Sampler.new(Secret.from_bytes(guess), 500_000)
+
+  var agreed = 0
+  for id in 0..2000 {
+    agreed += Int(real.selects([:int(id)]) == guessed.selects([:int(id)]))
+  }
+
+  expect is_plausible(agreed, 2000, 0.5)
+}
