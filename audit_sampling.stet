@@ -77,7 +77,11 @@ fn is_below_threshold(hash: u64, rate: Rate) -> Bool {
 // Picks rows by their keys. It remembers nothing of the rows that it has seen.
 pub type Sampler { secret: Secret, pub readonly rate: Rate }
 
-pub fn Sampler.new(take secret: Secret, rate: Rate) -> Sampler { Sampler { secret, rate } }
+pub fn Sampler.new(take secret: Secret, rate: Rate) -> Sampler {
+  claim result.rate == rate and identical(result.secret, old secret)
+
+  Sampler { secret, rate }
+}
 
 // Whether the row with this key is in the sample.
 pub fn Sampler.selects(self, key: [Field]) -> Bool {
@@ -85,6 +89,42 @@ pub fn Sampler.selects(self, key: [Field]) -> Bool {
 
   var scratch = List<u8>()
   scratch.reserve(typical_key_size)
+  @selects_using(edit scratch, key)
+}
+
+// The rows that were selected from a batch, in the batch's order.
+pub data Sample<Row> { rows: List<Row>, seen: Size, chosen: Size }
+
+// Returns copies of the rows that `selects` would pick. If `key_of` fails, so does the whole batch,
+// since a row that was skipped would escape the audit.
+pub fn Sampler.sample<Row: Copy, E>(
+  self,
+  rows: [Row],
+  key_of: pure fn(Row) -> List<Field> fails E,
+) -> Sample<Row> fails E {
+  from rows
+
+  claim if succeeds {
+    identical(result.rows, rows.filter(row => @selects(key_of(row))))
+  }
+
+  claim if succeeds {
+    result.seen == rows.size and result.chosen == result.rows.size
+  }
+
+  claim if succeeds and @rate == 1_000_000 { identical(result.rows, rows) }
+
+  var scratch = List<u8>(), selected = List<Row>()
+  for row in rows {
+    if @selects_using(edit scratch, key_of(row)) { selected.push(row) }
+  }
+
+  Sample { seen: rows.size, chosen: selected.size, rows: selected }
+}
+
+// Encodes the key in the caller's buffer, so that a batch needs only one.
+inline fn Sampler.selects_using(self, edit scratch: List<u8>, key: [Field]) -> Bool {
+  scratch.clear()
   keys.write(edit scratch, key)
   is_below_threshold(@secret.hash(scratch), @rate)
 }

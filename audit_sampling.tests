@@ -120,3 +120,49 @@ test "a guess that's wrong in one byte of the secret predicts no better than cha
 
   expect is_plausible(agreed, 2000, 0.5)
 }
+
+data Order { id: Int, region: Text }
+
+fn order_key(order: Order) -> List<Field> { [:int(order.id), :text(order.region)] }
+
+// These ids came from the Python implementation too.
+test "a batch gives its selected rows and both counts" {
+  orders = List.filled_by(100, id => Order { id, region: "eu" })
+  sample = sampler_at(100_000).sample(orders, order_key)
+  expect sample.rows == [1, 2, 15, 77, 85].map(id => Order { id, region: "eu" })
+  expect sample.seen == 100 and sample.chosen == 5
+}
+
+test "an empty batch gives an empty sample" {
+  expect sampler_at(1_000_000).sample(List<Order>(), order_key)
+    == Sample { rows: [], seen: 0, chosen: 0 }
+}
+
+test "rows that share a key share its fate, and each is counted" {
+  orders = [1, 3, 1, 3].map(id => Order { id, region: "eu" })
+  sample = sampler_at(100_000).sample(orders, order_key)
+  expect sample.rows.map(order => order.id) == [1, 1]
+  expect sample.seen == 4 and sample.chosen == 2
+}
+
+test "a batch's order and where it's cut make no difference" (orders: List<Order>, cut: u8) {
+  sampler = sampler_at(500_000)
+  whole = sampler.sample(orders, order_key).rows
+  at = cut % (orders.size + 1)
+  expect sampler.sample(orders[..at], order_key).rows + sampler.sample(orders[at..], order_key).rows
+    == whole
+  expect sampler.sample(orders.reversed(), order_key).rows == whole.reversed()
+}
+
+type BadLine { line: Text }
+
+fn line_key(line: Str) -> List<Field> {
+  (id, region) = line.cut(',')
+  [:int(id.to_int() else fail BadLine { line }), :text(region else fail BadLine { line })]
+}
+
+test "a row whose key can't be read fails the batch" {
+  sampler = sampler_at(100_000)
+  expect sampler.sample("1,eu\n3,eu".lines(), line_key).rows == ["1,eu"]
+  expect sampler.sample("1,eu\nthree,eu".lines(), line_key) fails BadLine { line: "three,eu" }
+}

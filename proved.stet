@@ -2,7 +2,7 @@
 
 must be proved
 
-import ./audit_sampling { Field, Rate, Sampler, Secret, encode }
+import ./audit_sampling { Field, Rate, Sample, Sampler, Secret, encode }
 import ./src/keys
 
 pub proof fn different_keys_get_different_bytes(a: [Field], b: [Field]) {
@@ -28,4 +28,25 @@ pub proof fn raising_the_rate_unselects_nothing(
   require low <= high
 
   claim if Sampler.new(secret, low).selects(key) { Sampler.new(secret, high).selects(key) }
+}
+
+// `sample` is generic, so it's proved for the rows that it's given here. This row can have any key.
+pub data Row { key: List<Field>, payload: Int }
+
+fn sample_at(take secret: Secret, rate: Rate, rows: [Row]) -> Sample<Row> {
+  Sampler.new(secret, rate).sample(rows, row => row.key)
+}
+
+pub proof fn zero_gives_an_empty_sample(secret: Secret, rows: [Row]) {
+  claim sample_at(secret, 0, rows).chosen == 0
+}
+
+pub proof fn a_million_gives_the_whole_batch(secret: Secret, rows: [Row]) {
+  claim identical(sample_at(secret, 1_000_000, rows).rows, rows)
+}
+
+// No selected row escapes the audit, and no other row gets into it.
+pub proof fn a_batch_agrees_with_single_checks(secret: Secret, rate: Rate, rows: [Row], row: Row) {
+  claim sample_at(secret, rate, rows).rows.has(row)
+    == (rows.has(row) and Sampler.new(secret, rate).selects(row.key))
 }
