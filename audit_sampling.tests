@@ -1,4 +1,5 @@
 import codec
+import siphash
 
 fn encoded_hex(key: [Field]) -> Text { codec.hex(encode(key)) }
 
@@ -165,4 +166,53 @@ test "a row whose key can't be read fails the batch" {
   sampler = sampler_at(100_000)
   expect sampler.sample("1,eu\n3,eu".lines(), line_key).rows == ["1,eu"]
   expect sampler.sample("1,eu\nthree,eu".lines(), line_key) fails BadLine { line: "three,eu" }
+}
+
+// A plain version, written from README.md's format. It calls nothing of the package's.
+
+fn plain_sized(contents: [u8]) -> List<u8> {
+  var bytes = List<u8>(), size = contents.size
+  while size >= 128 {
+    bytes.push(u8(128 + size % 128))
+    size /= 128
+  }
+
+  concat([bytes, [u8(size)], contents])
+}
+
+fn plain_encoding(key: [Field]) -> List<u8> {
+  key.flat_map(field => match field {
+    :int(n) => concat([[1], List.filled_by(8, i => u8.wrap(n >> (56 - 8 * i)))])
+    :text(text) => concat([[2], plain_sized(text)])
+    :bytes(bytes) => concat([[3], plain_sized(bytes)])
+  })
+}
+
+fn plain_selects(secret: [u8; 16], key: [Field], rate: Int) -> Bool {
+  i128(siphash.siphash(secret, plain_encoding(key))) * 1_000_000 < i128(rate) * (i128(1) << 64)
+}
+
+test "the package agrees with a plain version" (
+  secret: [u8; 16],
+  keys: List<List<Field>>,
+  rate: Rate,
+) {
+  sampler = Sampler.new(Secret.from_bytes(secret), rate)
+  for key in keys {
+    expect encode(key) == plain_encoding(key)
+    expect sampler.selects(key) == plain_selects(secret, key, rate)
+  }
+
+  expect sampler.sample(keys, key => key).rows
+    == keys.filter(key => plain_selects(secret, key, rate))
+}
+
+test "a key with a huge field, or very many fields, agrees with the plain version too" {
+  huge = List.filled_by(1 << 21, i => u8.wrap(i))
+  keys: List<List<Field>> = [[:bytes(huge), :int(1)], List.filled_by(10_000, i => Field.int(i)), []]
+  for key in keys { expect encode(key) == plain_encoding(key) }
+
+  secret = [u8(7); 16]
+  sample = Sampler.new(Secret.from_bytes(secret), 500_000).sample(keys, key => key)
+  expect sample.rows == keys.filter(key => plain_selects(secret, key, 500_000))
 }
