@@ -11,3 +11,9 @@
 4. Raising the rate never unselects a row.
 5. A batch gives back exactly its selected rows, and its counts of rows seen and chosen are true.
 6. The secret is never printed or logged, and without it nobody can tell which rows will be checked.
+
+## Other rules
+- Rows that share a key are all selected or all left out, and each one is counted.
+- If a row's key can't be worked out, its whole batch fails with the caller's error. No row is skipped.
+- A key may have no fields, and a field may be empty. Neither has a size limit.
+- A secret in hex may be in either case, and whitespace around it is ignored.
