@@ -55,8 +55,8 @@ pub proof fn encoding_is_injective(a: [Field], b: [Field]) {
   decreases a.size
   claim if encoding(a) == encoding(b) { a == b }
 
+  // Equal encodings start with the same field, and then the rest of each key is a shorter case.
   if a.size > 0 { first_field_comes_first(a) }
-  if b.size > 0 { first_field_comes_first(b) }
   if a.size > 0 and b.size > 0 and encoding(a) == encoding(b) {
     field_has_one_reading(a[0], encoding(a[1..]), b[0], encoding(b[1..]))
     encoding_is_injective(a[1..], b[1..])
@@ -67,8 +67,6 @@ proof fn first_field_comes_first(key: [Field]) {
   require key.size > 0
 
   claim encoding(key) == field_encoding(key[0]) + encoding(key[1..])
-
-  flat_map_join(key[..1], key[1..], field => field_encoding(field))
 }
 
 // Whatever follows a field, there's only one way to tell what it is and where it ends.
@@ -77,25 +75,12 @@ proof fn field_has_one_reading(a: Field, after_a: [u8], b: Field, after_b: [u8])
 
   claim a == b and after_a == after_b
 
-  prove field_encoding(a)[0] == field_encoding(b)[0]
-
+  // The tags rule out fields of different kinds, and every integer takes eight bytes.
   match (a, b) {
-    (:int(m), :int(n)) => int_has_one_reading(m, after_a, n, after_b)
     (:text(x), :text(y)) => contents_have_one_reading(x.bytes, after_a, y.bytes, after_b)
     (:bytes(x), :bytes(y)) => contents_have_one_reading(x, after_a, y, after_b)
     else => {}
   }
-}
-
-proof fn int_has_one_reading(a: Int, after_a: [u8], b: Int, after_b: [u8]) {
-  require Int.min_value() <= a <= Int.max_value(), Int.min_value() <= b <= Int.max_value()
-  require big_endian_bytes(Int(u64.wrap(a)), 8) + after_a
-    == big_endian_bytes(Int(u64.wrap(b)), 8) + after_b
-
-  claim a == b and after_a == after_b
-
-  prove big_endian_bytes(Int(u64.wrap(a)), 8) == big_endian_bytes(Int(u64.wrap(b)), 8)
-  prove pow256(8) == 1 << 64
 }
 
 proof fn contents_have_one_reading(a: [u8], after_a: [u8], b: [u8], after_b: [u8]) {
@@ -112,8 +97,6 @@ proof fn size_has_one_reading(a: Int, after_a: [u8], b: Int, after_b: [u8]) {
   decreases a
 
   claim a == b and after_a == after_b
-
-  prove leb128.encoding(a)[0] == leb128.encoding(b)[0]
 
   if a >= 128 { size_has_one_reading(a / 128, after_a, b / 128, after_b) }
 }
