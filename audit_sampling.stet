@@ -28,6 +28,9 @@ sealed Hidden
 // producer, and use a new one for each audit.
 pub type Secret { bytes: Hidden<[u8; 16]> }
 
+// This is the only place that opens a secret. Claims call it to say what one holds.
+fn Secret.opened(self) -> [u8; 16] { reveal @bytes }
+
 // These hold nothing of the input, since a mistyped secret is most of the real one.
 pub type InvalidSecret = wrong_size | not_hex
 
@@ -43,6 +46,7 @@ InvalidSecret is Shown {
 // Makes a secret from 16 bytes, which have to be random, as those of `Random.bytes(16)` are.
 pub fn Secret.from_bytes(bytes: [u8]) -> Secret fails InvalidSecret {
   claim fails == (bytes.size != 16)
+  claim if succeeds { result.opened()[..] == bytes } else { fails :wrong_size }
 
   if bytes.size != 16 { fail :wrong_size }
   var array = [u8(0); 16]
@@ -52,11 +56,21 @@ pub fn Secret.from_bytes(bytes: [u8]) -> Secret fails InvalidSecret {
 
 // Reads a secret from 32 hex digits in either case, and ignores whitespace around them.
 pub fn Secret.from_hex(text: Str) -> Secret fails InvalidSecret {
+  spec digits = text.trim().bytes
+
+  claim succeeds == (codec.is_hex(digits) and digits.size == 32)
+  claim if succeeds {
+    codec.hex_decoded(digits) is some(bytes) and result.opened()[..] == bytes
+  }
+
+  claim if fails {
+    if codec.is_hex(digits) { fails :wrong_size } else { fails :not_hex }
+  }
+
   Secret.from_bytes(codec.from_hex(text.trim()) else fail :not_hex)
 }
 
-// This is the only place that opens a secret.
-fn Secret.hash(self, encoded: [u8]) -> u64 { siphash.siphash(reveal @bytes, encoded) }
+fn Secret.hash(self, encoded: [u8]) -> u64 { siphash.siphash(@opened(), encoded) }
 
 const million = 1_000_000
 

@@ -45,6 +45,13 @@ test "the hash is SipHash-2-4, however the secret was written" {
   expect secret.hash(List.filled_by(15, i => u8(i))) == 0xa129_ca61_49be_45e5
 }
 
+test "a secret holds the bytes that it was given" (bytes: [u8; 16]) {
+  hex = codec.hex(bytes)
+  expect Secret.from_bytes(bytes).opened() == bytes
+  expect Secret.from_hex(hex).opened() == bytes
+  expect Secret.from_hex("\t {hex.upper_ascii()}\r\n").opened() == bytes
+}
+
 test "a secret of the wrong size is refused" {
   size = each(0, 1, 15, 17, 32)
   expect Secret.from_bytes(List.filled(size, u8(7))) fails :wrong_size
