@@ -70,7 +70,11 @@ pub fn Secret.from_hex(text: Str) -> Secret fails InvalidSecret {
   Secret.from_bytes(codec.from_hex(text.trim()) else fail :not_hex)
 }
 
-fn Secret.hash(self, encoded: [u8]) -> u64 { siphash.siphash(@opened(), encoded) }
+fn Secret.hash(self, encoded: [u8]) -> u64 {
+  claim result == siphash.siphash_spec(@opened()[..], encoded, 2, 4)
+
+  siphash.siphash(@opened(), encoded)
+}
 
 const million = 1_000_000
 

@@ -129,6 +129,14 @@ test "a guess that's wrong in one byte of the secret predicts no better than cha
   expect is_plausible(agreed, 2000, 0.5)
 }
 
+test "keys that differ only after a long shared start don't share a fate" {
+  start = List.filled(each(8, 128, 5000), u8(0xaa))
+  sampler = sampler_at(500_000)
+  var chosen = 0
+  for last in 0..256 { chosen += Int(sampler.selects([:bytes(start), :int(last)])) }
+  expect is_plausible(chosen, 256, 0.5)
+}
+
 data Order { id: Int, region: Text }
 
 fn order_key(order: Order) -> List<Field> { [:int(order.id), :text(order.region)] }

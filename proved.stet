@@ -2,6 +2,7 @@
 
 must be proved
 
+import siphash
 import ./audit_sampling { Field, Rate, Sample, Sampler, Secret, encode }
 import ./src/keys
 
@@ -9,6 +10,15 @@ pub proof fn different_keys_get_different_bytes(a: [Field], b: [Field]) {
   claim if a != b { encode(a) != encode(b) }
 
   keys.encoding_is_injective(a, b)
+}
+
+// README.md's rule, from the caller's own bytes to the answer. The right side runs none of the
+// package's code, so no slip there can change both sides.
+pub proof fn selection_follows_the_format(secret_bytes: [u8; 16], key: [Field], rate: Rate) {
+  spec hash = siphash.siphash_spec(secret_bytes[..], keys.encoding(key), 2, 4)
+
+  claim Sampler.new(Secret.from_bytes(secret_bytes), rate).selects(key)
+    == (Int(hash) * 1_000_000 < rate * (1 << 64))
 }
 
 pub proof fn zero_selects_nothing(secret: Secret, key: [Field]) {
