@@ -170,6 +170,16 @@ test "a batch's order and where it's cut make no difference" (orders: List<Order
   expect sampler.sample(orders.reversed(), order_key).rows == whole.reversed()
 }
 
+test "raising the rate keeps every row of a batch's sample" (
+  orders: List<Order>,
+  a: Rate,
+  b: Rate,
+) {
+  low = sampler_at(min(a, b))
+  larger = sampler_at(max(a, b)).sample(orders, order_key).rows
+  expect low.sample(orders, order_key).rows == larger.filter(order => low.selects(order_key(order)))
+}
+
 type BadLine { line: Text }
 
 fn line_key(line: Str) -> List<Field> {

@@ -60,3 +60,31 @@ pub proof fn a_batch_agrees_with_single_checks(secret: Secret, rate: Rate, rows:
   claim sample_at(secret, rate, rows).rows.has(row)
     == (rows.has(row) and Sampler.new(secret, rate).selects(row.key))
 }
+
+// A higher rate only adds rows: the smaller sample can be picked again out of the larger one.
+pub proof fn raising_the_rate_only_adds_to_a_batch(
+  secret: Secret,
+  rows: [Row],
+  low: Rate,
+  high: Rate,
+) {
+  require low <= high
+
+  spec smaller = sample_at(secret, low, rows)
+  spec larger = sample_at(secret, high, rows)
+
+  claim every row in smaller.rows { larger.rows.has(row) }
+  claim smaller.chosen <= larger.chosen
+  claim identical(sample_at(secret, low, larger.rows).rows, smaller.rows)
+
+  // Each sample is a filter of its batch, and the low rate's filter is the stricter one.
+  strict = Sampler.new(secret, low)
+  loose = Sampler.new(secret, high)
+  stricter_filter_wins(rows, row => loose.selects(row.key), row => strict.selects(row.key))
+}
+
+proof fn stricter_filter_wins<T: Exact>(items: [T], loose: fn(T) -> Bool, strict: fn(T) -> Bool) {
+  require every item in items { loose(item) or not strict(item) }
+
+  claim identical(items.filter(loose).filter(strict), items.filter(strict))
+}
