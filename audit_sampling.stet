@@ -122,6 +122,15 @@ pub fn Sampler.sample<Row: Copy, E>(
 ) -> Sample<Row> fails E {
   from rows
 
+  claim succeeds == every row in rows { key_of(row) succeeds }
+
+  // The error is the first bad row's, so it can't tell the producer which rows were selected.
+  claim every at in 0..rows.size {
+    if key_of(rows[at]) fails error and every row in rows[..at] { key_of(row) succeeds } {
+      fails error
+    }
+  }
+
   claim if succeeds {
     identical(result.rows, rows.filter(row => @selects(key_of(row))))
   }

@@ -193,6 +193,17 @@ test "a row whose key can't be read fails the batch" {
   expect sampler.sample("1,eu\nthree,eu".lines(), line_key) fails BadLine { line: "three,eu" }
 }
 
+test "the first bad row fails the batch, wherever it is and whatever the rate" {
+  sampler = sampler_at(each(0, 100_000, 1_000_000))
+  var lines = List.filled_by(5, id => "{id},eu")
+  at = each(0..5)
+  lines[at] = "{at}"
+  expect sampler.sample(lines, line => line_key(line)) fails BadLine { line: "{at}" }
+
+  lines.push("five,eu")
+  expect sampler.sample(lines, line => line_key(line)) fails BadLine { line: "{at}" }
+}
+
 // A plain version, written from README.md's format. It calls nothing of the package's.
 
 fn plain_sized(contents: [u8]) -> List<u8> {
@@ -240,4 +251,21 @@ test "a key with a huge field, or very many fields, agrees with the plain versio
   secret = [u8(7); 16]
   sample = Sampler.new(Secret.from_bytes(secret), 500_000).sample(keys, key => key)
   expect sample.rows == keys.filter(key => plain_selects(secret, key, 500_000))
+}
+
+test "a batch whose keys may be unreadable agrees with the plain version" (
+  secret: [u8; 16],
+  ids: List<Int?>,
+  rate: Rate,
+) {
+  lines = ids.map(id => if id is some(n) { "{n},eu" } else { "?,eu" })
+  sampler = Sampler.new(Secret.from_bytes(secret), rate)
+  if ids.has(none) {
+    expect sampler.sample(lines, line => line_key(line)) fails BadLine { line: "?,eu" }
+  }
+
+  readable = lines.filter(line => line != "?,eu")
+  sample = sampler.sample(readable, line => line_key(line))
+  expect sample.rows == readable.filter(line => plain_selects(secret, line_key(line), rate))
+  expect sample.seen == readable.size and sample.chosen == sample.rows.size
 }

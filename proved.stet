@@ -88,3 +88,23 @@ proof fn stricter_filter_wins<T: Exact>(items: [T], loose: fn(T) -> Bool, strict
 
   claim identical(items.filter(loose).filter(strict), items.filter(strict))
 }
+
+// This row can have any key, or none that can be read.
+pub data RawRow { key: List<Field>?, payload: Int }
+pub data Unreadable { payload: Int }
+
+fn raw_key(row: RawRow) -> List<Field> { row.key else fail Unreadable { payload: row.payload } }
+
+// A producer can't hide a row from the audit by spoiling its key. Whatever the secret and the rate,
+// the batch fails with the first such row's error, and a batch with no such row succeeds.
+pub fn sample_raw(sampler: Sampler, rows: [RawRow]) -> Sample<RawRow> fails Unreadable {
+  from rows
+  claim if rows.find_where(row => row.key is none) is some(at) {
+    fails Unreadable(error) and error.payload == rows[at].payload
+  } else {
+    succeeds
+      and identical(result.rows, rows.filter(row => row.key is some(key) and sampler.selects(key)))
+  }
+
+  sampler.sample(rows, raw_key)
+}
