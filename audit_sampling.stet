@@ -10,6 +10,10 @@ import codec
 import siphash
 import ./src/keys
 
+// A secret is opened only to hash with it, and a hash is only used to select a row.
+claim never uses Secret.opened except [Secret.hash]
+claim never uses Secret.hash except [Sampler.selects, Sampler.sample]
+
 // One part of a row's composite key: `:int(n)`, `:text(s)` or `:bytes(b)`.
 pub type Field = keys.Field
 
