@@ -1,0 +1,45 @@
+#!/bin/sh
+# Fails when the package's public interface changes. The compiler keeps other modules out of a
+# secret, but audit_sampling.stet can open one, so a new `pub fn Secret.hex` would give it away.
+#
+# Before you add a line below, make sure that it gives a caller nothing of a secret but which rows
+# are selected, and give it a claim that says exactly what it returns.
+set -eu
+
+expected() {
+  cat <<'END'
+audit_sampling.stet
+pub type Field = keys.Field
+pub fn encode(key: [Field]) -> List<u8>
+pub type Secret { bytes: Hidden<[u8; 16]> }
+pub type InvalidSecret = wrong_size | not_hex
+InvalidSecret is Shown
+pub fn Secret.from_bytes(bytes: [u8]) -> Secret fails InvalidSecret
+pub fn Secret.from_hex(text: Str) -> Secret fails InvalidSecret
+pub type Rate = Int where 0 <= it <= million
+pub type Sampler { secret: Secret, pub readonly rate: Rate }
+pub fn Sampler.new(take secret: Secret, rate: Rate) -> Sampler
+pub fn Sampler.selects(self, key: [Field]) -> Bool
+pub data Sample<Row> { rows: List<Row>, seen: Size, chosen: Size }
+pub fn Sampler.sample<Row: Copy, E>(self, rows: [Row], key_of: pure fn(Row) -> List<Field> fails E) -> Sample<Row> fails E
+
+src/keys.stet
+pub type Field = int(Int) | text(Str) | bytes([u8])
+END
+}
+
+listed=$(mktemp)
+trap 'rm -f "$listed"' EXIT
+
+# A second module at the top could be public too, so it's listed as well.
+for module in *.stet; do
+  case $module in
+    package.stet | proved.stet) ;;
+    *) stet doc "$module" --quiet >>"$listed" ;;
+  esac
+done
+
+if ! expected | diff -u - "$listed"; then
+  echo "The public interface changed. Could that leak a secret? See the top of test/interface.sh."
+  exit 1
+fi
