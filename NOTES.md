@@ -14,6 +14,6 @@
 
 ## Other rules
 - Rows that share a key are all selected or all left out, and each one is counted.
-- If a row's key can't be worked out, its whole batch fails with the caller's error. No row is skipped.
+- If a row's key can't be worked out, its whole batch fails with the caller's error for the first such row, at any rate. No row is skipped.
 - A key may have no fields, and a field may be empty. Neither has a size limit.
-- A secret in hex may be in either case, and whitespace around it is ignored.
+- A secret in hex may be in either case, and spaces, tabs, form feeds and line ends around it are ignored.

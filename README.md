@@ -56,11 +56,27 @@ For example, `[:int(7), :text("eu"), :bytes([9])]` encodes as `01000000000000000
 
 ## What's proved
 - Two different keys never encode to the same bytes.
-- A row is selected exactly when the hash of its encoded key is below the rate's threshold.
-- A rate of zero selects nothing, a rate of a million selects everything, and raising the rate never unselects a row.
-- A batch that succeeds returns exactly the rows that single checks would pick, in order, with true counts. That's proved for a row type that can hold any key, with a `key_of` that can't fail. Other row types, and a `key_of` that fails, are only tested.
-- Given a rate in range, the package's own code never panics, unless memory runs out.
+- A secret holds exactly the 16 bytes that it was given, or that its 32 hex digits spell. Those inputs are always accepted, and all others are refused.
+- A row is selected exactly when "The format" says: by the SipHash-2-4 of its whole encoded key under that secret, and the rate's threshold.
+- A rate of zero selects nothing, a rate of a million selects everything, and raising the rate never unselects a row. Each holds for a single check and for a batch.
+- A batch succeeds exactly when `key_of` succeeds on every row. It then returns the rows that single checks would pick, in order, with true counts. Otherwise it fails with the first bad row's error, whatever the secret and the rate.
+- The package's own code always finishes and never panics, unless memory runs out. That a rate is in range is checked at run time, where the caller passes it.
 
-The compiler refuses a program that prints, logs or reads back a `Secret`. The bytes or the text that you made it from are yours to protect.
+The proofs stop in two places:
+- `sample` is generic, so it's proved for the row types in proved.stet: one that holds any key, and one whose key may be unreadable. The batch's laws about rates use the first. Other row types are only tested, and your own `key_of` can still panic, hang or give two rows one key.
+- They take std's word that its SipHash, LEB128, hex and trimming match their specs.
 
-It's only tested that the bytes and the hash are the ones given above, that a secret is read correctly and no error repeats it, and that the share of rows selected is about the rate. That nobody can predict the sample rests on SipHash and on the secret being random, and isn't proved.
+## What keeps the secret
+These are checked by the compiler and by scripts, and aren't proofs.
+- The compiler refuses a program that prints, logs, compares, JSON-encodes or opens a `Secret`, and `trace` leaves its bytes out. test/misuse.sh tries each from a separate project.
+- The compiler refuses any input or output in the package's own code, and any new use of the private methods that open a secret and hash with it.
+- audit_sampling.stet could still unseal a secret in a new public function. So test/interface.sh fails on any change to the public interface, until someone has judged it safe and listed it there.
+
+The bytes or the text that you made a secret from are yours to protect. So is a `Sampler`, since whoever can call it can ask about any key. Nothing here hides a secret from someone who can read the process's memory or time its calls.
+
+## What's only tested
+- That the format and the hash agree with values from elsewhere: SipHash's published vectors, and a separate version in Python.
+- That the share of rows selected is about the rate.
+- The wording of the errors.
+
+That nobody can predict the sample rests on SipHash and on the secret being random, and isn't proved.
