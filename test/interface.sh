@@ -1,6 +1,7 @@
 #!/bin/sh
-# Fails when the package's public interface changes. The compiler keeps other modules out of a
-# secret, but audit_sampling.stet can open one, so a new `pub fn Secret.hex` would give it away.
+# Fails when the package's public interface changes, or the way that a secret is sealed and opened.
+# The compiler keeps other modules out of a secret, but audit_sampling.stet can open one, so a new
+# `pub fn Secret.hex` would give it away.
 #
 # Before you add a line below, make sure that it gives a caller nothing of a secret but which rows
 # are selected, and give it a claim that says exactly what it returns.
@@ -25,6 +26,9 @@ pub fn Sampler.sample<Row: Copy, E>(self, rows: [Row], key_of: pure fn(Row) -> L
 
 src/keys.stet
 pub type Field = int(Int) | text(Str) | bytes([u8])
+./audit_sampling.stet:fn Secret.opened(self) -> [u8; 16] { reveal @bytes }
+./audit_sampling.stet:pub module
+./audit_sampling.stet:sealed Hidden
 END
 }
 
@@ -39,7 +43,12 @@ for module in *.stet; do
   esac
 done
 
+# That leaves out proved.stet, and all that's private or internal. So also list each line, in any
+# file, that offers a module to users, declares a seal or opens one.
+grep -rwE 'pub[[:space:]]+module|sealed|reveal' --include='*.stet' --include='*.fakes' . |
+  grep -vE '^\./(tmp|out|dist)/' | LC_ALL=C sort >>"$listed"
+
 if ! expected | diff -u - "$listed"; then
-  echo "The public interface changed. Could that leak a secret? See the top of test/interface.sh."
+  echo "The list changed. Could that leak a secret? See the top of test/interface.sh."
   exit 1
 fi
