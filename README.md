@@ -68,7 +68,7 @@ The proofs stop in two places:
 
 ## What keeps the secret
 These are checked by the compiler and by scripts, and aren't proofs.
-- The compiler refuses a program that prints, logs, compares, JSON-encodes or opens a `Secret`, and `trace` leaves its bytes out. test/misuse.sh tries each from a separate project.
+- The compiler refuses a program that prints, logs, compares, JSON-encodes or opens a `Secret`, or puts one in a failure or a port's call, and `trace` leaves its bytes out. test/misuse.sh tries each from a separate project.
 - The compiler refuses any input or output in the package's own code, and any new use of the private methods that open a secret and hash with it.
 - audit_sampling.stet could still unseal a secret in a new function. So test/interface.sh fails on any new `reveal`, and on any change to the seal or the public interface, until someone has judged it safe and listed it there. test/planted_leaks.sh checks that it does.
 

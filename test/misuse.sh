@@ -18,6 +18,8 @@ import team/audit_sampling { Sampler, Secret }
 
 data Config { name: Text, secret: Secret }
 
+port Journal { note(config: Config) }
+
 fn main() {
   secret = Secret.from_hex("000102030405060708090a0b0c0d0e0f")
   sampler = Sampler.new(secret, 10_000)
@@ -44,7 +46,7 @@ prints() {
 refused() {
   write_program "$2"
   if stet check >"$work/output" 2>&1; then fail "wasn't refused: $2"; fi
-  grep -q "^src/main.stet:9:[0-9]*: error: $1:" "$work/output" || fail "wasn't refused as $1: $2"
+  grep -q "^src/main.stet:11:[0-9]*: error: $1:" "$work/output" || fail "wasn't refused as $1: $2"
 }
 
 # What isn't secret can be used in the same ways.
@@ -58,6 +60,8 @@ refused interpolation-type 'Log.line("{secret}")'
 refused interpolation-type 'Log.line("{sampler}")'
 refused unmet-trait 'Console.print(json.encode(secret))'
 refused unmet-trait 'Console.print(json.encode(sampler))'
+refused unmet-trait 'fail Config { name: "audit", secret }'
+refused not-yours 'Journal.note(Config { name: "audit", secret })'
 refused not-comparable '_ = secret == secret'
 refused private-field '_ = reveal secret.bytes'
 refused private-field 'Secret { bytes } = secret'
