@@ -40,6 +40,7 @@ bench/main.stet times a million rows. With three fields in a key, that took abou
 - **Use a new secret for each audit.** A key's fate doesn't change while the secret and the rate don't, so a producer can learn it by seeing what was checked.
 - **Tell the producer nothing until its rows are final.** After that, you can give it the retired secret, so that it can confirm the sample.
 - **Agree on the key's fields, their kinds and their order.** `:int(1)` and `:text("1")` are different keys, and text is compared byte for byte. An `:int` is signed and has 64 bits, so pass a wider number as `:bytes`.
+- **Put a field that you work out in its row first.** `:text` and `:bytes` borrow, so `key_of` can't return what it has just made, such as `id.be_bytes()` or a name in lower case. Write `rows = ids.map(id => (id, id.be_bytes()))`, and then `sampler.sample(rows, row => [:bytes(row.1)])`.
 
 ## The format
 To pick the same rows in another language, join the encodings of the key's fields:

@@ -180,6 +180,17 @@ test "raising the rate keeps every row of a batch's sample" (
   expect low.sample(orders, order_key).rows == larger.filter(order => low.selects(order_key(order)))
 }
 
+// README.md's way to sample a batch by a field that has to be worked out.
+test "a batch of numbers too wide for an :int picks the rows that single checks do" {
+  sampler = sampler_at(500_000)
+  ids = List.filled_by(100, i => u64.max_value() - u64(i))
+  rows = ids.map(id => (id, id.be_bytes()))
+
+  sample = sampler.sample(rows, row => [:bytes(row.1)])
+  expect sample.rows.map(row => row.0) == ids.filter(id => sampler.selects([:bytes(id.be_bytes())]))
+  expect is_plausible(sample.chosen, 100, 0.5)
+}
+
 type BadLine { line: Text }
 
 fn line_key(line: Str) -> List<Field> {
