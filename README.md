@@ -23,7 +23,7 @@ fn main() {
 
 | Call | What it does |
 |-|-|
-| `Secret.from_bytes(bytes)`, `Secret.from_hex(text)` | Makes a secret from 16 random bytes, or their 32 hex digits. Anything else fails with `InvalidSecret`. |
+| `Secret.from_bytes(bytes)`, `Secret.from_hex(text)` | Makes a secret from 16 bytes, or their 32 hex digits, and otherwise fails with `InvalidSecret`. They have to be random, which it can't check: it accepts zeros or a password. |
 | `Sampler.new(secret, rate)` | The rate is in parts per million, and one outside 0 to 1,000,000 panics. `Rate.of(n)` checks one that comes from outside. |
 | `sampler.selects(key)` | Says whether one row is in the sample. A key is a list of `:int(n)`, `:text(s)` and `:bytes(b)`. |
 | `sampler.sample(rows, key_of)` | Returns the selected `rows` in their order, and the counts `seen` and `chosen`. |
@@ -39,6 +39,7 @@ bench/main.stet times a million rows. With three fields in a key, that took abou
 ## Running an audit
 - **Use a new secret for each audit.** A key's fate doesn't change while the secret and the rate don't, so a producer can learn it by seeing what was checked.
 - **Tell the producer nothing until its rows are final.** After that, you can give it the retired secret, so that it can confirm the sample.
+- **Don't sample while the producer waits for an answer.** `sample` copies the rows that it selects, so its time gives them away. A row of a megabyte took 100 µs or more when it was selected, and about 1 µs when it wasn't.
 - **Agree on the key's fields, their kinds and their order.** `:int(1)` and `:text("1")` are different keys, and text is compared byte for byte. An `:int` is signed and has 64 bits, so pass a wider number as `:bytes`.
 - **Put a field that you work out in its row first.** `:text` and `:bytes` borrow, so `key_of` can't return what it has just made, such as `id.be_bytes()` or a name in lower case. Write `rows = ids.map(id => (id, id.be_bytes()))`, and then `sampler.sample(rows, row => [:bytes(row.1)])`.
 
@@ -57,7 +58,7 @@ For example, `[:int(7), :text("eu"), :bytes([9])]` encodes as `01000000000000000
 
 ## What's proved
 - Two different keys never encode to the same bytes.
-- A secret holds exactly the 16 bytes that it was given, or that its 32 hex digits spell. Those inputs are always accepted, and all others are refused.
+- A secret holds exactly the 16 bytes that it was given, or that its 32 hex digits spell, ignoring whitespace around them. Those inputs are always accepted, and all others are refused.
 - A row is selected exactly when "The format" says: by the SipHash-2-4 of its whole encoded key under that secret, and the rate's threshold.
 - A rate of zero selects nothing, a rate of a million selects everything, and raising the rate never unselects a row. Each holds for a single check and for a batch.
 - A batch succeeds exactly when `key_of` succeeds on every row. It then returns the rows that single checks would pick, in order, with true counts. Otherwise it fails with the first bad row's error, whatever the secret and the rate.
