@@ -10,6 +10,7 @@ must terminate
 import codec
 import siphash
 import ./src/keys
+import ./src/rates { is_below_threshold }
 
 // A secret is opened only to hash with it, and a hash is only used to select a row.
 claim never uses Secret.opened except [Secret.hash]
@@ -81,21 +82,12 @@ fn Secret.hash(self, encoded: [u8]) -> u64 {
   siphash.siphash(@opened(), encoded)
 }
 
-const million = 1_000_000
-
 // Room for most keys, so that their buffer needn't grow. It isn't a limit.
 const typical_key_size = 128
 
-// The share of rows to select, in parts per million. Check a number from outside with `Rate.of`.
-pub type Rate = Int where 0 <= it <= million
-
-// Whether a hash is in the lowest `rate` millionths of all hashes. The threshold for a million is
-// 2^64, which no u64 holds, so this scales the hash down instead.
-fn is_below_threshold(hash: u64, rate: Rate) -> Bool {
-  claim result == (Int(hash) * 1_000_000 < rate * (1 << 64))
-
-  hash.mul_high(million) < u64(rate)
-}
+// The share of rows to select, from 0 to 1,000,000 parts per million. Check a number from outside
+// with `Rate.of`.
+pub type Rate = rates.Rate
 
 // Picks rows by their keys. It remembers nothing of the rows that it has seen.
 pub type Sampler { secret: Secret, pub readonly rate: Rate }

@@ -17,7 +17,7 @@ pub type InvalidSecret = wrong_size | not_hex
 InvalidSecret is Shown
 pub fn Secret.from_bytes(bytes: [u8]) -> Secret fails InvalidSecret
 pub fn Secret.from_hex(text: Str) -> Secret fails InvalidSecret
-pub type Rate = Int where 0 <= it <= million
+pub type Rate = rates.Rate
 pub type Sampler { secret: Secret, pub readonly rate: Rate }
 pub fn Sampler.new(take secret: Secret, rate: Rate) -> Sampler
 pub fn Sampler.selects(self, key: [Field]) -> Bool
@@ -26,6 +26,9 @@ pub fn Sampler.sample<Row: Copy, E>(self, rows: [Row], key_of: pure fn(Row) -> L
 
 src/keys.stet
 pub type Field = int(Int) | text(Str) | bytes([u8])
+
+src/rates.stet
+pub type Rate = Int where 0 <= it <= million
 ./audit_sampling.stet:fn Secret.opened(self) -> [u8; 16] { reveal @bytes }
 ./audit_sampling.stet:pub module
 ./audit_sampling.stet:sealed Hidden
