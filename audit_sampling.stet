@@ -10,11 +10,12 @@ must terminate
 import codec
 import siphash
 import ./src/keys
+import ./src/picks { Picks, Rank }
 import ./src/rates { is_below_threshold }
 
-// A secret is opened only to hash with it, and a hash is only used to select a row.
+// A secret is opened only to hash with it, and a hash is only used to select or rank a row.
 claim never uses Secret.opened except [Secret.hash]
-claim never uses Secret.hash except [Sampler.selects, Sampler.sample]
+claim never uses Secret.hash except [Sampler.selects, Sampler.sample, Draw.feed]
 
 // One part of a row's composite key: `:int(n)`, `:text(s)` or `:bytes(b)`.
 pub type Field = keys.Field
@@ -151,4 +152,42 @@ inline fn Sampler.selects_using(self, edit scratch: List<u8>, key: [Field]) -> B
   scratch.clear()
   keys.write(edit scratch, key)
   is_below_threshold(@secret.hash(scratch), @rate)
+}
+
+// A number of rows or keys, which is zero or more. Check a number from outside with `Count.of`.
+pub type Count = picks.Count
+
+// A draw's rows `seen`, its rows `chosen`, and the different `keys` among those that it chose.
+pub type Counts = picks.Counts
+
+// Picks a set number of keys from any number of batches, and keeps every row that has one of them.
+// A later batch can push a key out, so its picks are final only after the last.
+pub type Draw<Row> { secret: Secret, picks: Picks<Row> }
+
+// Starts a draw of the first `size` keys in the draw order, and every key that `rate` selects.
+pub fn Draw.new(take secret: Secret, size: Count, rate: Rate) -> Draw<Row> {
+  Draw { secret, picks: Picks.new(size, rate) }
+}
+
+// Takes in a batch, and keeps copies of the rows that it picks. If `key_of` fails, so does the
+// whole batch, and the draw stays as it was.
+pub fn Draw.feed<Row: Copy, E>(edit self, rows: [Row], key_of: pure fn(Row) -> List<Field> fails E)
+    fails E {
+  from rows
+  require @counts().seen <= Int.max_value() - rows.size
+
+  // A failure doesn't undo an edit, so every key is worked out before the first one.
+  ranks = rows.map(row => @secret.rank(key_of(row)))
+  for at, rank in ranks { @picks.add(rank, rows[at..at + 1]) }
+}
+
+// Returns copies of the picked rows in the draw order. Those that share a key are in the order fed.
+pub fn Draw.rows<Row: Copy>(self) -> List<Row> { @picks.rows() }
+
+// This copies no rows, so it's cheap enough to call after every batch.
+pub fn Draw.counts(self) -> Counts { @picks.counts() }
+
+fn Secret.rank(self, key: [Field]) -> Rank {
+  encoded = encode(key)
+  Rank { hash: @hash(encoded), encoded }
 }

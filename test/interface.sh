@@ -23,12 +23,23 @@ pub fn Sampler.new(take secret: Secret, rate: Rate) -> Sampler
 pub fn Sampler.selects(self, key: [Field]) -> Bool
 pub data Sample<Row> { rows: List<Row>, seen: Size, chosen: Size }
 pub fn Sampler.sample<Row: Copy, E>(self, rows: [Row], key_of: pure fn(Row) -> List<Field> fails E) -> Sample<Row> fails E
+pub type Count = picks.Count
+pub type Counts = picks.Counts
+pub type Draw<Row> { secret: Secret, picks: Picks<Row> }
+pub fn Draw.new(take secret: Secret, size: Count, rate: Rate) -> Draw<Row>
+pub fn Draw.feed<Row: Copy, E>(edit self, rows: [Row], key_of: pure fn(Row) -> List<Field> fails E) fails E
+pub fn Draw.rows<Row: Copy>(self) -> List<Row>
+pub fn Draw.counts(self) -> Counts
 
 src/keys.stet
 pub type Field = int(Int) | text(Str) | bytes([u8])
 
 src/rates.stet
 pub type Rate = Int where 0 <= it <= million
+
+src/picks.stet
+pub type Count = Int where it >= 0
+pub data Counts { seen: Count, chosen: Count, keys: Count }
 ./audit_sampling.stet:fn Secret.opened(self) -> [u8; 16] { reveal @bytes }
 ./audit_sampling.stet:pub module
 ./audit_sampling.stet:sealed Hidden

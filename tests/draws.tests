@@ -1,0 +1,126 @@
+// Draws, as a user of the package sees them.
+import audit_sampling { Count, Counts, Draw, Field, Rate, Sampler, Secret }
+
+const sample_hex = "000102030405060708090a0b0c0d0e0f"
+
+fn new_draw<Row>(size: Count, rate: Rate = 0) -> Draw<Row> {
+  Draw.new(Secret.from_hex(sample_hex), size, rate)
+}
+
+fn number_key(number: Int) -> List<Field> { [:int(number)] }
+
+fn draw_of(numbers: [Int], size: Count, rate: Rate = 0) -> Draw<Int> {
+  var draw = new_draw<Int>(size, rate)
+  draw.feed(numbers, number_key)
+  draw
+}
+
+const one_to_ten: List<Int> = [1, 2, 3, 4, 5, 6, 7, 8, 9, 10]
+const draw_order: List<Int> = [10, 2, 7, 3, 4, 8, 6, 1, 5, 9]
+
+test "a draw picks the first keys in the draw order, or all if there are fewer" {
+  (size, picked) = each((0, 0), (3, 3), (5, 5), (1_000_000_000_000, 10), (Int.max_value(), 10))
+  draw = draw_of(one_to_ten, size)
+  expect draw.rows() == draw_order[..picked]
+  expect draw.counts() == Counts { seen: 10, chosen: picked, keys: picked }
+}
+
+test "a draw that was fed nothing gives no rows and three zeros" {
+  draw = new_draw<Int>(3)
+  expect draw.rows() == []
+  expect draw.counts() == Counts { seen: 0, chosen: 0, keys: 0 }
+}
+
+expect Count.of(-1) is none and Count.of(0) == 0
+
+test "feeding goes on after a read, and can push out what was picked" {
+  var draw = draw_of([1, 2, 3, 4, 5], 3)
+  expect draw.rows() == [2, 3, 4] and draw.counts().seen == 5
+
+  draw.feed([], number_key)
+  draw.feed([10, 9, 8, 7, 6], number_key)
+  expect draw.rows() == [10, 2, 7] and draw.counts().seen == 10
+}
+
+test "a draw also picks every key that its rate selects" {
+  expect draw_of(one_to_ten, 2, 411_517).rows() == [10, 2, 7, 3]
+  expect draw_of(one_to_ten, 2, 411_516).rows() == [10, 2, 7]
+  expect draw_of(one_to_ten, 5, 411_517).rows() == [10, 2, 7, 3, 4]
+  expect draw_of(one_to_ten, 0, 1_000_000).rows() == draw_order
+}
+
+type Labeled = (Int, Text)
+
+fn labeled_key(row: Labeled) -> List<Field> { [:int(row.0)] }
+fn labels(draw: Draw<Labeled>) -> Text { draw.rows().map(row => row.1).join(" ") }
+
+test "size counts different keys, and every row with a picked key is picked" {
+  var draw = new_draw<Labeled>(2)
+  draw.feed([(2, "a"), (7, "b"), (2, "c"), (3, "d")], labeled_key)
+  expect labels(draw) == "a c b"
+  expect draw.counts() == Counts { seen: 4, chosen: 3, keys: 2 }
+
+  draw.feed([(7, "e"), (10, "f"), (2, "g")], labeled_key)
+  expect labels(draw) == "f a c g"
+  expect draw.counts() == Counts { seen: 7, chosen: 4, keys: 2 }
+}
+
+type BadLine { line: Text }
+
+fn line_key(line: Str) -> List<Field> { [:int(line.to_int() else fail BadLine { line })] }
+
+test "a batch fails with its first bad row's error, and leaves the draw as it was" {
+  var draw = new_draw<Str>(3)
+  draw.feed(["1", "2", "3", "4", "5"], line_key)
+  expect draw.feed(["10", "x", "7", "y"], line_key) fails BadLine { line: "x" }
+  expect draw.rows() == ["2", "3", "4"]
+  expect draw.counts() == Counts { seen: 5, chosen: 3, keys: 3 }
+
+  draw.feed(["10", "7"], line_key)
+  expect draw.rows() == ["10", "2", "7"] and draw.counts().seen == 7
+}
+
+test "a bad row fails its batch even if the draw picks nothing" {
+  var draw = new_draw<Str>(0)
+  expect draw.feed(["1", "x"], line_key) fails BadLine { line: "x" }
+  expect draw.counts().seen == 0
+}
+
+// Both have the hash 0x9c04e0ffce176a81, and the positive one has the lower encoding.
+const positive_twin = 8983453794432468890
+const negative_twin = -7026401747442442926
+
+test "different keys with equal hashes go by their encoded bytes" {
+  twins = each([positive_twin, negative_twin], [negative_twin, positive_twin])
+  expect draw_of(twins, 1).rows() == [positive_twin]
+  expect draw_of(twins, 2).rows() == [positive_twin, negative_twin]
+  expect draw_of(twins, 2).counts().keys == 2
+}
+
+data Order { region: Text, number: Int }
+
+fn order_key(order: Order) -> List<Field> { [:text(order.region), :int(order.number)] }
+
+fn eu_orders(start: Int, count: Size) -> List<Order> {
+  List.filled_by(count, i => Order { region: "eu", number: start + i })
+}
+
+// Each batch is dropped before the next is made.
+fn drawn_from_6000(size: Count, rate: Rate) -> List<Int> {
+  var draw = new_draw<Order>(size, rate)
+  for start in 0..6000 by 500 { draw.feed(eu_orders(start, 500), order_key) }
+  draw.rows().map(order => order.number)
+}
+
+test "60 items, or 1% but never fewer than 60, of 6,000 rows" {
+  sixty = drawn_from_6000(60, 0)
+  expect sixty.size == 60 and sixty[..3] == [5010, 1106, 4900] and sixty.last() == 5628
+
+  one_percent = drawn_from_6000(60, 10_000)
+  selected = Sampler.new(Secret.from_hex(sample_hex), 10_000).sample(eu_orders(0, 6000), order_key)
+  expect one_percent.size == 66 and one_percent.last() == 3092
+  expect one_percent.sorted() == selected.rows.map(order => order.number)
+
+  hundred = drawn_from_6000(100, 10_000)
+  expect hundred.size == 100 and hundred.last() == 1992
+}
