@@ -13,8 +13,10 @@ import ./src/keys
 import ./src/picks { Picks, Rank }
 import ./src/rates { is_below_threshold }
 
-// A secret is opened only to hash with it, and a hash is only used to select or rank a row.
-claim never uses Secret.opened except [Secret.hash]
+// A secret is opened only to hash with it, or to see that two draws which are joined share it. A
+// hash is only used to select or rank a row.
+claim never uses Secret.opened except [Secret.hash, Secret.is_same_as]
+claim never uses Secret.is_same_as except [Draw.join]
 claim never uses Secret.hash except [Sampler.selects, Sampler.sample, Draw.feed]
 
 // One part of a row's composite key: `:int(n)`, `:text(s)` or `:bytes(b)`.
@@ -82,6 +84,8 @@ fn Secret.hash(self, encoded: [u8]) -> u64 {
 
   siphash.siphash(@opened(), encoded)
 }
+
+fn Secret.is_same_as(self, other: Secret) -> Bool { @opened() == other.opened() }
 
 // Room for most keys, so that their buffer needn't grow. It isn't a limit.
 const typical_key_size = 128
@@ -179,6 +183,31 @@ pub fn Draw.feed<Row: Copy, E>(edit self, rows: [Row], key_of: pure fn(Row) -> L
   // A failure doesn't undo an edit, so every key is worked out before the first one.
   ranks = rows.map(row => @secret.rank(key_of(row)))
   for at, rank in ranks { @picks.add(rank, rows[at..at + 1]) }
+}
+
+// Why two draws can't be joined. These hold nothing of either secret.
+pub type Mismatch = different_secret | different_size | different_rate
+
+Mismatch is Shown {
+  fn text(self) -> LogLine {
+    match self {
+      :different_secret => "draws with different secrets can't be joined"
+      :different_size => "draws with different sizes can't be joined"
+      :different_rate => "draws with different rates can't be joined"
+    }
+  }
+}
+
+// Takes in another draw, as if this one had next been fed the other's batches. If they weren't
+// started alike, it fails with the first thing that differs, and this draw stays as it was.
+pub fn Draw.join<Row: Copy>(edit self, other: Draw<Row>) fails Mismatch {
+  from other
+  require @counts().seen <= Int.max_value() - other.counts().seen
+
+  if not @secret.is_same_as(other.secret) { fail :different_secret }
+  if @picks.size != other.picks.size { fail :different_size }
+  if @picks.rate != other.picks.rate { fail :different_rate }
+  @picks.join(other.picks)
 }
 
 // Returns copies of the picked rows in the draw order. Those that share a key are in the order fed.

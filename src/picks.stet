@@ -17,8 +17,8 @@ pub data Counts { seen: Count, chosen: Count, keys: Count }
 
 // A SortedMap would be simpler than a Map and a Heap, but `must not panic` refuses its `put`.
 pub type Picks<Row> {
-  size: Count,
-  rate: Rate,
+  pub readonly size: Count,
+  pub readonly rate: Rate,
   seen: Count = 0,
   chosen: Count = 0,
   // Each picked key's rows, in the order fed.
@@ -57,6 +57,16 @@ fn Picks.is_too_late(self, rank: Rank) -> Bool {
   if @groups.size < @size or is_below_threshold(rank.hash, @rate) { return false }
   last = @replaceable.peek() else return true
   last < rank
+}
+
+// Takes in the other's picks. A key that missed those would have missed these too, so its rows only
+// have to be counted.
+pub fn Picks.join<Row: Copy>(edit self, other: Picks<Row>) {
+  from other
+  require @size == other.size, @rate == other.rate, @seen <= Int.max_value() - other.seen
+
+  for rank, rows in other.groups { @add(rank, rows) }
+  @seen += other.seen - other.chosen
 }
 
 pub fn Picks.rows<Row: Copy>(self) -> List<Row> {

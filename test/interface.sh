@@ -28,6 +28,9 @@ pub type Counts = picks.Counts
 pub type Draw<Row> { secret: Secret, picks: Picks<Row> }
 pub fn Draw.new(take secret: Secret, size: Count, rate: Rate) -> Draw<Row>
 pub fn Draw.feed<Row: Copy, E>(edit self, rows: [Row], key_of: pure fn(Row) -> List<Field> fails E) fails E
+pub type Mismatch = different_secret | different_size | different_rate
+Mismatch is Shown
+pub fn Draw.join<Row: Copy>(edit self, other: Draw<Row>) fails Mismatch
 pub fn Draw.rows<Row: Copy>(self) -> List<Row>
 pub fn Draw.counts(self) -> Counts
 

@@ -1,5 +1,6 @@
 // Draws, as a user of the package sees them.
-import audit_sampling { Count, Counts, Draw, Field, Rate, Sampler, Secret }
+import audit_sampling { Count, Counts, Draw, Field, Mismatch, Rate, Sampler, Secret }
+import parallel
 
 const sample_hex = "000102030405060708090a0b0c0d0e0f"
 
@@ -123,4 +124,64 @@ test "60 items, or 1% but never fewer than 60, of 6,000 rows" {
 
   hundred = drawn_from_6000(100, 10_000)
   expect hundred.size == 100 and hundred.last() == 1992
+}
+
+fn labeled_draw(secret: Secret, size: Count, rate: Rate, rows: [Labeled]) -> Draw<Labeled> {
+  var draw = Draw<Labeled>.new(secret, size, rate)
+  draw.feed(rows, labeled_key)
+  draw
+}
+
+fn joined_draw() -> Draw<Labeled> {
+  from_hex = Secret.from_hex(sample_hex)
+  from_bytes = Secret.from_bytes(List.filled_by(16, i => u8(i)))
+  var first = labeled_draw(from_hex, 3, 0, [(2, "a"), (3, "b"), (4, "c")])
+  first.join(labeled_draw(from_bytes, 3, 0, [(7, "d"), (2, "e"), (10, "f"), (8, "g")]))
+  first
+}
+
+test "a draw takes in another whose secret was made separately" {
+  expect labels(joined_draw()) == "f a e d"
+  expect joined_draw().counts() == Counts { seen: 7, chosen: 4, keys: 3 }
+}
+
+test "a join is refused for the first thing that differs, and changes nothing" {
+  (hex, size, rate, mismatch) = each(
+    (sample_hex, 4, 0, Mismatch.different_size),
+    (sample_hex, 3, 1, Mismatch.different_rate),
+    (sample_hex, 2, 1, Mismatch.different_size),
+    ("000102030405060708090a0b0c0d0e0e", 4, 0, Mismatch.different_secret),
+    ("100102030405060708090a0b0c0d0e0f", 3, 1, Mismatch.different_secret),
+  )
+
+  var draw = joined_draw()
+  other = labeled_draw(Secret.from_hex(hex), size, rate, [(10, "h")])
+  expect draw.join(other) fails error and error == mismatch
+  expect labels(draw) == "f a e d"
+  expect draw.counts() == Counts { seen: 7, chosen: 4, keys: 3 }
+}
+
+expect "{Mismatch.different_secret}" == "draws with different secrets can't be joined"
+expect "{Mismatch.different_size}" == "draws with different sizes can't be joined"
+expect "{Mismatch.different_rate}" == "draws with different rates can't be joined"
+
+test "a draw that takes in its own copy has each row twice" {
+  var draw = draw_of(one_to_ten, 2)
+  draw.join(copy draw)
+  expect draw.rows() == [10, 10, 2, 2]
+  expect draw.counts() == Counts { seen: 20, chosen: 4, keys: 2 }
+}
+
+test "workers that each feed a draw of their own pick what one draw would" {
+  starts = List.filled_by(12, i => 500 * i)
+  parts = parallel.map(starts, start => {
+    var part = new_draw<Order>(60, 10_000)
+    part.feed(eu_orders(start, 500), order_key)
+    part
+  })
+
+  var draw = new_draw<Order>(60, 10_000)
+  for part in parts { draw.join(part) }
+  expect draw.rows().map(order => order.number) == drawn_from_6000(60, 10_000)
+  expect draw.counts() == Counts { seen: 6000, chosen: 66, keys: 66 }
 }
