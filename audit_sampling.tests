@@ -280,3 +280,105 @@ test "a batch whose keys may be unreadable agrees with the plain version" (
   expect sample.rows == readable.filter(line => plain_selects(secret, line_key(line), rate))
   expect sample.seen == readable.size and sample.chosen == sample.rows.size
 }
+
+// A plain draw, written from README.md. It keeps every row, and sorts them when it's read.
+
+data Item { id: Int, serial: Int }
+
+// Small ids repeat, and the last two have equal hashes under the sample secret.
+type Id = Int where 0 <= it < 14
+
+fn item_key(item: Item) -> List<Field> {
+  match item.id {
+    0 => []
+    1 => [:text("")]
+    2 => [:int(3), :bytes([0])]
+    12 => [:int(8983453794432468890)]
+    13 => [:int(-7026401747442442926)]
+    0..12 => [:int(item.id)]
+    else => fail BadLine { line: "{item.serial}" }
+  }
+}
+
+fn plain_draw(secret: [u8; 16], size: Int, rate: Int, fed: [Item]) -> (List<Item>, Counts) {
+  var ids = fed.map(item => item.id).sorted()
+  ids.dedup()
+  ids.sort_by(id => {
+    encoded = plain_encoding(item_key(Item { id, serial: 0 }))
+    (siphash.siphash(secret, encoded), encoded)
+  })
+
+  var rows = List<Item>(), picked = 0
+  for at, id in ids {
+    if at < size or plain_selects(secret, item_key(Item { id, serial: 0 }), rate) {
+      rows += fed.filter(item => item.id == id)
+      picked += 1
+    }
+  }
+
+  (rows, Counts { seen: fed.size, chosen: rows.size, keys: picked })
+}
+
+// A worker's batches go to a second draw, which the first takes in at `join`.
+type Step = feed(List<Id>) | feed_worker(List<Id>) | feed_spoiled(List<Id>) | join
+
+fn items_of(ids: [Id], step_number: Int) -> List<Item> {
+  List.filled_by(ids.size, at => Item { id: ids[at], serial: 1000 * step_number + at })
+}
+
+test "a draw agrees with the plain version after every step" (
+  any_secret: [u8; 16]?,
+  size: Id,
+  any_rate: Rate?,
+  steps: List<Step>,
+) {
+  bytes = any_secret else Secret.from_hex(sample_hex).opened()
+  rate = any_rate else 0
+  secret = Secret.from_bytes(bytes)
+  var draw = Draw<Item>.new(secret, size, rate), fed = List<Item>()
+  var worker = Draw<Item>.new(secret, size, rate), worker_fed = List<Item>()
+
+  for number, step in steps {
+    match step {
+      :feed(ids) => {
+        draw.feed(items_of(ids, number), item_key)
+        fed += items_of(ids, number)
+      }
+      :feed_worker(ids) => {
+        worker.feed(items_of(ids, number), item_key)
+        worker_fed += items_of(ids, number)
+      }
+      :feed_spoiled(ids) => {
+        batch = items_of(ids, number) + [Item { id: -1, serial: 1 }, Item { id: -1, serial: 2 }]
+        expect draw.feed(batch, item_key) fails BadLine { line: "1" }
+      }
+      :join => {
+        draw.join(worker)
+        fed += replace(edit worker_fed, [])
+        worker = Draw.new(secret, size, rate)
+      }
+    }
+
+    expect (draw.rows(), draw.counts()) == plain_draw(bytes, size, rate, fed)
+  }
+}
+
+test "a draw of thousands of keys, in four parts, agrees with the plain order" {
+  (size, rate) = each((1, 0), (700, 0), (700, 300_000), (700, 400_000), (5000, 0))
+  secret = [u8(7); 16]
+  ids = List.filled_by(6000, i => i * 7 % 2000)
+
+  var draw = Draw<Int>.new(Secret.from_bytes(secret), size, rate)
+  for batch in ids.chunks(1500) {
+    var part = Draw<Int>.new(Secret.from_bytes(secret), size, rate)
+    part.feed(batch, id => [:int(id)])
+    draw.join(part)
+  }
+
+  // Each of the 2,000 keys has three rows.
+  in_order = ids.sorted_by(id => siphash.siphash(secret, plain_encoding([:int(id)])))
+  selected = ids.count(id => plain_selects(secret, [:int(id)], rate))
+  chosen = max(3 * min(size, 2000), selected)
+  expect draw.rows() == in_order[..chosen]
+  expect draw.counts() == Counts { seen: 6000, chosen, keys: chosen / 3 }
+}

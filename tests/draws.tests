@@ -185,3 +185,15 @@ test "workers that each feed a draw of their own pick what one draw would" {
   expect draw.rows().map(order => order.number) == drawn_from_6000(60, 10_000)
   expect draw.counts() == Counts { seen: 6000, chosen: 66, keys: 66 }
 }
+
+test "raising the size or the rate only adds rows at the end" (
+  numbers: List<u8>,
+  sizes: (u8, u8),
+  rates: (Rate, Rate),
+) {
+  rows = numbers.map(number => Int(number % 32))
+  (a, b) = (sizes.0 % 16, sizes.1 % 16)
+  shorter = draw_of(rows, min(a, b), min(rates.0, rates.1)).rows()
+  longer = draw_of(rows, max(a, b), max(rates.0, rates.1)).rows()
+  expect longer.first_items(shorter.size) == shorter
+}
