@@ -1,0 +1,65 @@
+// Times draws of a million rows, at sizes and in orders that would make a simpler one slow, and
+// checks what they pick. test/million_rows.sh runs it.
+import audit_sampling { Count, Counts, Draw, Field, Secret }
+
+const row_count = 1_000_000
+
+// A run takes about a second. This leaves room for a slow, busy machine.
+const time_limit = 10s
+
+// In the reverse of the draw order, every row is picked and pushes another out.
+type Arrival = shuffled | in_draw_order | in_reverse | all_one_key
+type Feeding = as_one_batch | singly | by_joins
+
+fn key_of(number: Int) -> List<Field> { [:text("eu"), :int(number)] }
+
+fn draw_of(secret: Secret, size: Count, numbers: [Int], feeding: Feeding) -> Draw<Int> {
+  var draw = Draw<Int>.new(secret, size, 0)
+  match feeding {
+    :as_one_batch => draw.feed(numbers, key_of)
+    :singly => for batch in numbers.chunks(1) { draw.feed(batch, key_of) }
+    :by_joins => for batch in numbers.chunks(1) {
+      var part = Draw<Int>.new(secret, size, 0)
+      part.feed(batch, key_of)
+      draw.join(part)
+    }
+  }
+
+  draw
+}
+
+fn main() -> u8 {
+  secret = Secret.from_bytes(Random.bytes(16))
+  shuffled = List.filled_by(row_count, number => number)
+  draw_order = draw_of(secret, row_count, shuffled, :as_one_batch).rows()
+
+  for size in [60, row_count / 2, 1_000_000_000_000] {
+    for arrival in Arrival.all {
+      numbers = match arrival {
+        :shuffled => copy shuffled
+        :in_draw_order => copy draw_order
+        :in_reverse => draw_order.reversed()
+        :all_one_key => List.filled(row_count, 7)
+      }
+
+      expected = if arrival is :all_one_key { numbers[..] } else { draw_order.first_items(size) }
+      keys = if arrival is :all_one_key { 1 } else { expected.size }
+
+      for feeding in Feeding.all {
+        started = Clock.monotonic()
+        draw = draw_of(secret, size, numbers, feeding)
+        rows = draw.rows()
+        took = Clock.monotonic() - started
+        Console.print("size {size}, {arrival.name}, {feeding.name}: {took.ms()} ms")
+
+        counts = Counts { seen: row_count, chosen: expected.size, keys }
+        if rows != expected or draw.counts() != counts or took > time_limit {
+          Log.line("that draw was wrong, or took over {time_limit}")
+          return 1
+        }
+      }
+    }
+  }
+
+  0
+}
