@@ -10,7 +10,8 @@ must terminate
 import codec
 import siphash
 import ./src/keys
-import ./src/picks { Picks, Rank }
+import ./src/picks { Picks }
+import ./src/ranks { Rank }
 import ./src/rates { is_below_threshold }
 
 // A secret is opened only to hash with it, or to see that two draws which are joined share it. A
@@ -166,7 +167,7 @@ pub type Counts = picks.Counts
 
 // Picks a set number of keys from any number of batches, and keeps every row that has one of them.
 // A later batch can push a key out, so its picks are final only after the last.
-pub type Draw<Row> { secret: Secret, picks: Picks<Row> }
+pub type Draw<Row: Copy> { secret: Secret, picks: Picks<Row> }
 
 // Starts a draw of the first `size` keys in the draw order, and every key that `rate` selects.
 pub fn Draw.new(take secret: Secret, size: Count, rate: Rate) -> Draw<Row> {
@@ -200,7 +201,7 @@ Mismatch is Shown {
 
 // Takes in another draw, as if this one had next been fed the other's batches. If they weren't
 // started alike, it fails with the first thing that differs, and this draw stays as it was.
-pub fn Draw.join<Row: Copy>(edit self, other: Draw<Row>) fails Mismatch {
+pub fn Draw.join(edit self, other: Draw<Row>) fails Mismatch {
   from other
   require @counts().seen <= Int.max_value() - other.counts().seen
 
@@ -211,7 +212,7 @@ pub fn Draw.join<Row: Copy>(edit self, other: Draw<Row>) fails Mismatch {
 }
 
 // Returns copies of the picked rows in the draw order. Those that share a key are in the order fed.
-pub fn Draw.rows<Row: Copy>(self) -> List<Row> { @picks.rows() }
+pub fn Draw.rows(self) -> List<Row> { @picks.rows() }
 
 // This copies no rows, so it's cheap enough to call after every batch.
 pub fn Draw.counts(self) -> Counts { @picks.counts() }

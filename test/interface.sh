@@ -25,13 +25,13 @@ pub data Sample<Row> { rows: List<Row>, seen: Size, chosen: Size }
 pub fn Sampler.sample<Row: Copy, E>(self, rows: [Row], key_of: pure fn(Row) -> List<Field> fails E) -> Sample<Row> fails E
 pub type Count = picks.Count
 pub type Counts = picks.Counts
-pub type Draw<Row> { secret: Secret, picks: Picks<Row> }
+pub type Draw<Row: Copy> { secret: Secret, picks: Picks<Row> }
 pub fn Draw.new(take secret: Secret, size: Count, rate: Rate) -> Draw<Row>
 pub fn Draw.feed<Row: Copy, E>(edit self, rows: [Row], key_of: pure fn(Row) -> List<Field> fails E) fails E
 pub type Mismatch = different_secret | different_size | different_rate
 Mismatch is Shown
-pub fn Draw.join<Row: Copy>(edit self, other: Draw<Row>) fails Mismatch
-pub fn Draw.rows<Row: Copy>(self) -> List<Row>
+pub fn Draw.join(edit self, other: Draw<Row>) fails Mismatch
+pub fn Draw.rows(self) -> List<Row>
 pub fn Draw.counts(self) -> Counts
 
 src/keys.stet

@@ -4,7 +4,7 @@ import parallel
 
 const sample_hex = "000102030405060708090a0b0c0d0e0f"
 
-fn new_draw<Row>(size: Count, rate: Rate = 0) -> Draw<Row> {
+fn new_draw<Row: Copy>(size: Count, rate: Rate = 0) -> Draw<Row> {
   Draw.new(Secret.from_hex(sample_hex), size, rate)
 }
 
