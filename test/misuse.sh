@@ -10,11 +10,11 @@ stet new "$work/user" tool empty >/dev/null
 cd "$work/user"
 stet add "$package" team/audit_sampling >/dev/null
 
-# Writes a program that has a secret and a sampler, and then runs the given line.
+# Writes a program that has a secret, a sampler and a draw, and then runs the given line.
 write_program() {
   cat >src/main.stet <<END
 import json
-import team/audit_sampling { Sampler, Secret }
+import team/audit_sampling { Draw, Sampler, Secret }
 
 data Config { name: Text, secret: Secret }
 
@@ -23,6 +23,8 @@ port Journal { note(config: Config) }
 fn main() {
   secret = Secret.from_hex("000102030405060708090a0b0c0d0e0f")
   sampler = Sampler.new(secret, 10_000)
+  var draw = Draw<Int>.new(secret, 2, 0)
+  draw.feed([1, 2, 3], number => [:int(number)])
   $1
 }
 END
@@ -46,12 +48,15 @@ prints() {
 refused() {
   write_program "$2"
   if stet check >"$work/output" 2>&1; then fail "wasn't refused: $2"; fi
-  grep -q "^src/main.stet:11:[0-9]*: error: $1:" "$work/output" || fail "wasn't refused as $1: $2"
+  grep -q "^src/main.stet:13:[0-9]*: error: $1:" "$work/output" || fail "wasn't refused as $1: $2"
 }
 
 # What isn't secret can be used in the same ways.
 prints '10000' 'Console.print("{sampler.rate}")'
 prints '10000' 'Console.print(json.encode(sampler.rate))'
+prints '[2, 3] Counts { seen: 3, chosen: 2, keys: 2 }' 'Console.print("{draw.rows()} {draw.counts()}")'
+prints "draws with different secrets can't be joined" \
+  'draw.join(Draw.new(Secret.from_bytes([0; 16]), 2, 0)) catch e { Console.print("{e}") }'
 
 refused not-printable 'Console.print("{secret}")'
 refused not-printable 'Console.print("{sampler}")'
@@ -68,7 +73,18 @@ refused private-field 'Secret { bytes } = secret'
 refused private-field '_ = sampler.secret'
 refused not-public '_ = secret.opened()'
 refused not-public '_ = secret.hash([])'
+refused not-public '_ = secret.rank([])'
+refused not-public '_ = secret.is_same_as(secret)'
+
+# A draw holds a secret, and its keys' hashes too.
+refused not-printable 'Console.print("{draw}")'
+refused interpolation-type 'Log.line("{draw}")'
+refused unmet-trait 'Console.print(json.encode(draw))'
+refused not-comparable '_ = draw == draw'
+refused private-field '_ = draw.secret'
+refused private-field '_ = draw.picks'
 
 # A debug print compiles, but leaves the bytes out.
 prints 'secret = Secret { .. }' 'trace(secret)'
 prints 'sampler = Sampler { rate: 10000, .. }' 'trace(sampler)'
+prints 'draw = Draw { .. }' 'trace(draw)'
