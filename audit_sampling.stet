@@ -162,16 +162,13 @@ inline fn Sampler.selects_using(self, edit scratch: List<u8>, key: [Field]) -> B
 // A number of rows or keys, which is zero or more. Check a number from outside with `Count.of`.
 pub type Count = picks.Count
 
-// A draw's rows `seen`, its rows `chosen`, and the different `keys` among those that it chose.
-pub type Counts = picks.Counts
-
 // Picks a set number of keys from any number of batches, and keeps every row that has one of them.
 // A later batch can push a key out, so its picks are final only after the last.
-pub type Draw<Row: Copy> { secret: Secret, picks: Picks<Row> }
+pub type Draw<Row: Copy> { secret: Secret, picks: Picks<Row>, pub readonly seen: Count }
 
 // Starts a draw of the first `size` keys in the draw order, and every key that `rate` selects.
 pub fn Draw.new(take secret: Secret, size: Count, rate: Rate) -> Draw<Row> {
-  Draw { secret, picks: Picks.new(size, rate) }
+  Draw { secret, picks: Picks.new(size, rate), seen: 0 }
 }
 
 // Takes in a batch, and keeps copies of the rows that it picks. If `key_of` fails, so does the
@@ -179,11 +176,12 @@ pub fn Draw.new(take secret: Secret, size: Count, rate: Rate) -> Draw<Row> {
 pub fn Draw.feed<Row: Copy, E>(edit self, rows: [Row], key_of: pure fn(Row) -> List<Field> fails E)
     fails E {
   from rows
-  require @counts().seen <= Int.max_value() - rows.size
+  require @seen <= Int.max_value() - rows.size
 
   // A failure doesn't undo an edit, so every key is worked out before the first one.
   ranks = rows.map(row => @secret.rank(key_of(row)))
   for at, rank in ranks { @picks.add(rank, rows[at..at + 1]) }
+  @seen += rows.size
 }
 
 // Why two draws can't be joined. These hold nothing of either secret.
@@ -203,19 +201,24 @@ Mismatch is Shown {
 // started alike, it fails with the first thing that differs, and this draw stays as it was.
 pub fn Draw.join(edit self, other: Draw<Row>) fails Mismatch {
   from other
-  require @counts().seen <= Int.max_value() - other.counts().seen
+  require @seen <= Int.max_value() - other.seen
 
   if not @secret.is_same_as(other.secret) { fail :different_secret }
   if @picks.size != other.picks.size { fail :different_size }
   if @picks.rate != other.picks.rate { fail :different_rate }
   @picks.join(other.picks)
+  @seen += other.seen
 }
 
-// Returns copies of the picked rows in the draw order. Those that share a key are in the order fed.
-pub fn Draw.rows(self) -> List<Row> { @picks.rows() }
+// A draw's picked rows in the draw order, with those that share a key in the order fed. `seen` and
+// `chosen` count rows, and `keys` counts the different keys that were chosen.
+pub data Picked<Row> { rows: List<Row>, seen: Count, chosen: Count, keys: Count }
 
-// This copies no rows, so it's cheap enough to call after every batch.
-pub fn Draw.counts(self) -> Counts { @picks.counts() }
+// Returns copies of the rows that are picked so far, and the counts.
+pub fn Draw.picked(self) -> Picked<Row> {
+  rows = @picks.rows()
+  Picked { seen: @seen, chosen: rows.size, keys: @picks.key_count(), rows }
+}
 
 fn Secret.rank(self, key: [Field]) -> Rank {
   encoded = encode(key)

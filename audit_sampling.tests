@@ -300,7 +300,7 @@ fn item_key(item: Item) -> List<Field> {
   }
 }
 
-fn plain_draw(secret: [u8; 16], size: Int, rate: Int, fed: [Item]) -> (List<Item>, Counts) {
+fn plain_draw(secret: [u8; 16], size: Int, rate: Int, fed: [Item]) -> Picked<Item> {
   var ids = fed.map(item => item.id).sorted()
   ids.dedup()
   ids.sort_by(id => {
@@ -316,7 +316,7 @@ fn plain_draw(secret: [u8; 16], size: Int, rate: Int, fed: [Item]) -> (List<Item
     }
   }
 
-  (rows, Counts { seen: fed.size, chosen: rows.size, keys: picked })
+  Picked { seen: fed.size, chosen: rows.size, keys: picked, rows }
 }
 
 // A worker's batches go to a second draw, which the first takes in at `join`.
@@ -359,7 +359,7 @@ test "a draw agrees with the plain version after every step" (
       }
     }
 
-    expect (draw.rows(), draw.counts()) == plain_draw(bytes, size, rate, fed)
+    expect draw.picked() == plain_draw(bytes, size, rate, fed)
   }
 }
 
@@ -379,6 +379,5 @@ test "a draw of thousands of keys, in four parts, agrees with the plain order" {
   in_order = ids.sorted_by(id => siphash.siphash(secret, plain_encoding([:int(id)])))
   selected = ids.count(id => plain_selects(secret, [:int(id)], rate))
   chosen = max(3 * min(size, 2000), selected)
-  expect draw.rows() == in_order[..chosen]
-  expect draw.counts() == Counts { seen: 6000, chosen, keys: chosen / 3 }
+  expect draw.picked() == Picked { rows: in_order[..chosen], seen: 6000, chosen, keys: chosen / 3 }
 }

@@ -1,6 +1,6 @@
 // Times draws of a million rows, at sizes and in orders that would make a simpler one slow, and
 // checks what they pick. test/million_rows.sh runs it.
-import audit_sampling { Count, Counts, Draw, Field, Secret }
+import audit_sampling { Count, Draw, Field, Picked, Secret }
 
 const row_count = 1_000_000
 
@@ -31,7 +31,7 @@ fn draw_of(secret: Secret, size: Count, numbers: [Int], feeding: Feeding) -> Dra
 fn main() -> u8 {
   secret = Secret.from_bytes(Random.bytes(16))
   shuffled = List.filled_by(row_count, number => number)
-  draw_order = draw_of(secret, row_count, shuffled, :as_one_batch).rows()
+  draw_order = draw_of(secret, row_count, shuffled, :as_one_batch).picked().rows
 
   for size in [60, row_count / 2, 1_000_000_000_000] {
     for arrival in Arrival.all {
@@ -42,18 +42,17 @@ fn main() -> u8 {
         :all_one_key => List.filled(row_count, 7)
       }
 
-      expected = if arrival is :all_one_key { numbers[..] } else { draw_order.first_items(size) }
-      keys = if arrival is :all_one_key { 1 } else { expected.size }
+      rows = if arrival is :all_one_key { numbers[..] } else { draw_order.first_items(size) }
+      keys = if arrival is :all_one_key { 1 } else { rows.size }
+      expected = Picked { rows: copy rows, seen: row_count, chosen: rows.size, keys }
 
       for feeding in Feeding.all {
         started = Clock.monotonic()
-        draw = draw_of(secret, size, numbers, feeding)
-        rows = draw.rows()
+        picked = draw_of(secret, size, numbers, feeding).picked()
         took = Clock.monotonic() - started
         Console.print("size {size}, {arrival.name}, {feeding.name}: {took.ms()} ms")
 
-        counts = Counts { seen: row_count, chosen: expected.size, keys }
-        if rows != expected or draw.counts() != counts or took > time_limit {
+        if picked != expected or took > time_limit {
           Log.line("that draw was wrong, or took over {time_limit}")
           return 1
         }

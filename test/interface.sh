@@ -24,15 +24,14 @@ pub fn Sampler.selects(self, key: [Field]) -> Bool
 pub data Sample<Row> { rows: List<Row>, seen: Size, chosen: Size }
 pub fn Sampler.sample<Row: Copy, E>(self, rows: [Row], key_of: pure fn(Row) -> List<Field> fails E) -> Sample<Row> fails E
 pub type Count = picks.Count
-pub type Counts = picks.Counts
-pub type Draw<Row: Copy> { secret: Secret, picks: Picks<Row> }
+pub type Draw<Row: Copy> { secret: Secret, picks: Picks<Row>, pub readonly seen: Count }
 pub fn Draw.new(take secret: Secret, size: Count, rate: Rate) -> Draw<Row>
 pub fn Draw.feed<Row: Copy, E>(edit self, rows: [Row], key_of: pure fn(Row) -> List<Field> fails E) fails E
 pub type Mismatch = different_secret | different_size | different_rate
 Mismatch is Shown
 pub fn Draw.join(edit self, other: Draw<Row>) fails Mismatch
-pub fn Draw.rows(self) -> List<Row>
-pub fn Draw.counts(self) -> Counts
+pub data Picked<Row> { rows: List<Row>, seen: Count, chosen: Count, keys: Count }
+pub fn Draw.picked(self) -> Picked<Row>
 
 src/keys.stet
 pub type Field = int(Int) | text(Str) | bytes([u8])
@@ -42,7 +41,6 @@ pub type Rate = Int where 0 <= it <= million
 
 src/picks.stet
 pub type Count = Int where it >= 0
-pub data Counts { seen: Count, chosen: Count, keys: Count }
 ./audit_sampling.stet:fn Secret.opened(self) -> [u8; 16] { reveal @bytes }
 ./audit_sampling.stet:pub module
 ./audit_sampling.stet:sealed Hidden

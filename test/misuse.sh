@@ -54,7 +54,7 @@ refused() {
 # What isn't secret can be used in the same ways.
 prints '10000' 'Console.print("{sampler.rate}")'
 prints '10000' 'Console.print(json.encode(sampler.rate))'
-prints '[2, 3] Counts { seen: 3, chosen: 2, keys: 2 }' 'Console.print("{draw.rows()} {draw.counts()}")'
+prints '[2, 3] of 3' 'Console.print("{draw.picked().rows} of {draw.seen}")'
 prints "draws with different secrets can't be joined" \
   'draw.join(Draw.new(Secret.from_bytes([0; 16]), 2, 0)) catch e { Console.print("{e}") }'
 
@@ -87,4 +87,5 @@ refused private-field '_ = draw.picks'
 # A debug print compiles, but leaves the bytes out.
 prints 'secret = Secret { .. }' 'trace(secret)'
 prints 'sampler = Sampler { rate: 10000, .. }' 'trace(sampler)'
-prints 'draw = Draw { .. }' 'trace(draw)'
+prints 'draw = Draw { seen: 3, .. }' 'trace(draw)'
+prints 'draw.picked() = Picked { rows: [2, 3], seen: 3, chosen: 2, keys: 2 }' 'trace(draw.picked())'

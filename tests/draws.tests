@@ -1,5 +1,5 @@
 // Draws, as a user of the package sees them.
-import audit_sampling { Count, Counts, Draw, Field, Mismatch, Rate, Sampler, Secret }
+import audit_sampling { Count, Draw, Field, Mismatch, Picked, Rate, Sampler, Secret }
 import parallel
 
 const sample_hex = "000102030405060708090a0b0c0d0e0f"
@@ -16,54 +16,61 @@ fn draw_of(numbers: [Int], size: Count, rate: Rate = 0) -> Draw<Int> {
   draw
 }
 
+data Counts { seen: Int, chosen: Int, keys: Int }
+
+fn counts<Row: Copy>(draw: Draw<Row>) -> Counts {
+  Picked { seen, chosen, keys, .. } = draw.picked()
+  Counts { seen, chosen, keys }
+}
+
 const one_to_ten: List<Int> = [1, 2, 3, 4, 5, 6, 7, 8, 9, 10]
 const draw_order: List<Int> = [10, 2, 7, 3, 4, 8, 6, 1, 5, 9]
 
 test "a draw picks the first keys in the draw order, or all if there are fewer" {
   (size, picked) = each((0, 0), (3, 3), (5, 5), (1_000_000_000_000, 10), (Int.max_value(), 10))
   draw = draw_of(one_to_ten, size)
-  expect draw.rows() == draw_order[..picked]
-  expect draw.counts() == Counts { seen: 10, chosen: picked, keys: picked }
+  expect draw.picked().rows == draw_order[..picked]
+  expect counts(draw) == Counts { seen: 10, chosen: picked, keys: picked }
 }
 
 test "a draw that was fed nothing gives no rows and three zeros" {
   draw = new_draw<Int>(3)
-  expect draw.rows() == []
-  expect draw.counts() == Counts { seen: 0, chosen: 0, keys: 0 }
+  expect draw.picked().rows == []
+  expect counts(draw) == Counts { seen: 0, chosen: 0, keys: 0 }
 }
 
 expect Count.of(-1) is none and Count.of(0) == 0
 
 test "feeding goes on after a read, and can push out what was picked" {
   var draw = draw_of([1, 2, 3, 4, 5], 3)
-  expect draw.rows() == [2, 3, 4] and draw.counts().seen == 5
+  expect draw.picked().rows == [2, 3, 4] and draw.picked().seen == 5
 
   draw.feed([], number_key)
   draw.feed([10, 9, 8, 7, 6], number_key)
-  expect draw.rows() == [10, 2, 7] and draw.counts().seen == 10
+  expect draw.picked().rows == [10, 2, 7] and draw.picked().seen == 10
 }
 
 test "a draw also picks every key that its rate selects" {
-  expect draw_of(one_to_ten, 2, 411_517).rows() == [10, 2, 7, 3]
-  expect draw_of(one_to_ten, 2, 411_516).rows() == [10, 2, 7]
-  expect draw_of(one_to_ten, 5, 411_517).rows() == [10, 2, 7, 3, 4]
-  expect draw_of(one_to_ten, 0, 1_000_000).rows() == draw_order
+  expect draw_of(one_to_ten, 2, 411_517).picked().rows == [10, 2, 7, 3]
+  expect draw_of(one_to_ten, 2, 411_516).picked().rows == [10, 2, 7]
+  expect draw_of(one_to_ten, 5, 411_517).picked().rows == [10, 2, 7, 3, 4]
+  expect draw_of(one_to_ten, 0, 1_000_000).picked().rows == draw_order
 }
 
 type Labeled = (Int, Text)
 
 fn labeled_key(row: Labeled) -> List<Field> { [:int(row.0)] }
-fn labels(draw: Draw<Labeled>) -> Text { draw.rows().map(row => row.1).join(" ") }
+fn labels(draw: Draw<Labeled>) -> Text { draw.picked().rows.map(row => row.1).join(" ") }
 
 test "size counts different keys, and every row with a picked key is picked" {
   var draw = new_draw<Labeled>(2)
   draw.feed([(2, "a"), (7, "b"), (2, "c"), (3, "d")], labeled_key)
   expect labels(draw) == "a c b"
-  expect draw.counts() == Counts { seen: 4, chosen: 3, keys: 2 }
+  expect counts(draw) == Counts { seen: 4, chosen: 3, keys: 2 }
 
   draw.feed([(7, "e"), (10, "f"), (2, "g")], labeled_key)
   expect labels(draw) == "f a c g"
-  expect draw.counts() == Counts { seen: 7, chosen: 4, keys: 2 }
+  expect counts(draw) == Counts { seen: 7, chosen: 4, keys: 2 }
 }
 
 type BadLine { line: Text }
@@ -74,17 +81,17 @@ test "a batch fails with its first bad row's error, and leaves the draw as it wa
   var draw = new_draw<Str>(3)
   draw.feed(["1", "2", "3", "4", "5"], line_key)
   expect draw.feed(["10", "x", "7", "y"], line_key) fails BadLine { line: "x" }
-  expect draw.rows() == ["2", "3", "4"]
-  expect draw.counts() == Counts { seen: 5, chosen: 3, keys: 3 }
+  expect draw.picked().rows == ["2", "3", "4"]
+  expect counts(draw) == Counts { seen: 5, chosen: 3, keys: 3 }
 
   draw.feed(["10", "7"], line_key)
-  expect draw.rows() == ["10", "2", "7"] and draw.counts().seen == 7
+  expect draw.picked().rows == ["10", "2", "7"] and draw.picked().seen == 7
 }
 
 test "a bad row fails its batch even if the draw picks nothing" {
   var draw = new_draw<Str>(0)
   expect draw.feed(["1", "x"], line_key) fails BadLine { line: "x" }
-  expect draw.counts().seen == 0
+  expect draw.picked().seen == 0
 }
 
 // Both have the hash 0x9c04e0ffce176a81, and the positive one has the lower encoding.
@@ -93,9 +100,9 @@ const negative_twin = -7026401747442442926
 
 test "different keys with equal hashes go by their encoded bytes" {
   twins = each([positive_twin, negative_twin], [negative_twin, positive_twin])
-  expect draw_of(twins, 1).rows() == [positive_twin]
-  expect draw_of(twins, 2).rows() == [positive_twin, negative_twin]
-  expect draw_of(twins, 2).counts().keys == 2
+  expect draw_of(twins, 1).picked().rows == [positive_twin]
+  expect draw_of(twins, 2).picked().rows == [positive_twin, negative_twin]
+  expect draw_of(twins, 2).picked().keys == 2
 }
 
 data Order { region: Text, number: Int }
@@ -110,7 +117,7 @@ fn eu_orders(start: Int, count: Size) -> List<Order> {
 fn drawn_from_6000(size: Count, rate: Rate) -> List<Int> {
   var draw = new_draw<Order>(size, rate)
   for start in 0..6000 by 500 { draw.feed(eu_orders(start, 500), order_key) }
-  draw.rows().map(order => order.number)
+  draw.picked().rows.map(order => order.number)
 }
 
 test "60 items, or 1% but never fewer than 60, of 6,000 rows" {
@@ -142,7 +149,7 @@ fn joined_draw() -> Draw<Labeled> {
 
 test "a draw takes in another whose secret was made separately" {
   expect labels(joined_draw()) == "f a e d"
-  expect joined_draw().counts() == Counts { seen: 7, chosen: 4, keys: 3 }
+  expect counts(joined_draw()) == Counts { seen: 7, chosen: 4, keys: 3 }
 }
 
 test "a join is refused for the first thing that differs, and changes nothing" {
@@ -158,7 +165,7 @@ test "a join is refused for the first thing that differs, and changes nothing" {
   other = labeled_draw(Secret.from_hex(hex), size, rate, [(10, "h")])
   expect draw.join(other) fails error and error == mismatch
   expect labels(draw) == "f a e d"
-  expect draw.counts() == Counts { seen: 7, chosen: 4, keys: 3 }
+  expect counts(draw) == Counts { seen: 7, chosen: 4, keys: 3 }
 }
 
 expect "{Mismatch.different_secret}" == "draws with different secrets can't be joined"
@@ -168,8 +175,8 @@ expect "{Mismatch.different_rate}" == "draws with different rates can't be joine
 test "a draw that takes in its own copy has each row twice" {
   var draw = draw_of(one_to_ten, 2)
   draw.join(copy draw)
-  expect draw.rows() == [10, 10, 2, 2]
-  expect draw.counts() == Counts { seen: 20, chosen: 4, keys: 2 }
+  expect draw.picked().rows == [10, 10, 2, 2]
+  expect counts(draw) == Counts { seen: 20, chosen: 4, keys: 2 }
 }
 
 test "workers that each feed a draw of their own pick what one draw would" {
@@ -182,8 +189,8 @@ test "workers that each feed a draw of their own pick what one draw would" {
 
   var draw = new_draw<Order>(60, 10_000)
   for part in parts { draw.join(part) }
-  expect draw.rows().map(order => order.number) == drawn_from_6000(60, 10_000)
-  expect draw.counts() == Counts { seen: 6000, chosen: 66, keys: 66 }
+  expect draw.picked().rows.map(order => order.number) == drawn_from_6000(60, 10_000)
+  expect counts(draw) == Counts { seen: 6000, chosen: 66, keys: 66 }
 }
 
 test "raising the size or the rate only adds rows at the end" (
@@ -193,7 +200,7 @@ test "raising the size or the rate only adds rows at the end" (
 ) {
   rows = numbers.map(number => Int(number % 32))
   (a, b) = (sizes.0 % 16, sizes.1 % 16)
-  shorter = draw_of(rows, min(a, b), min(rates.0, rates.1)).rows()
-  longer = draw_of(rows, max(a, b), max(rates.0, rates.1)).rows()
+  shorter = draw_of(rows, min(a, b), min(rates.0, rates.1)).picked().rows
+  longer = draw_of(rows, max(a, b), max(rates.0, rates.1)).picked().rows
   expect longer.first_items(shorter.size) == shorter
 }
