@@ -9,6 +9,7 @@ must terminate
 
 import codec
 import siphash
+import ./src/draw_rules { Fed, picked_keys, picked_rows, ranks_of }
 import ./src/keys
 import ./src/picks { Picks }
 import ./src/ranks { Rank }
@@ -165,9 +166,23 @@ pub type Count = picks.Count
 // Picks a set number of keys from any number of batches, and keeps every row that has one of them.
 // A later batch can push a key out, so its picks are final only after the last.
 pub type Draw<Row: Copy> { secret: Secret, picks: Picks<Row>, pub readonly seen: Count }
+  claim @seen == @picks.fed.size
+
+// Every row that the draw was fed or took in, in order. It's only for proofs, and isn't stored.
+internal spec fn Draw.fed(self) -> [Fed<Row>] { @picks.fed }
+
+spec fn Draw.started_with(self, secret: Secret, size: Int, rate: Int) -> Bool {
+  identical(@secret, secret) and @picks.size == size and @picks.rate == rate
+}
+
+spec fn Draw.started_like(self, other: Draw<Row>) -> Bool {
+  @started_with(other.secret, other.picks.size, other.picks.rate)
+}
 
 // Starts a draw of the first `size` keys in the draw order, and every key that `rate` selects.
 pub fn Draw.new(take secret: Secret, size: Count, rate: Rate) -> Draw<Row> {
+  claim result.started_with(old secret, size, rate) and result.fed().size == 0
+
   Draw { secret, picks: Picks.new(size, rate), seen: 0 }
 }
 
@@ -178,9 +193,33 @@ pub fn Draw.feed<Row: Copy, E>(edit self, rows: [Row], key_of: pure fn(Row) -> L
   from rows
   require @seen <= Int.max_value() - rows.size
 
+  claim succeeds == every row in rows { key_of(row) succeeds }
+  claim every at in 0..rows.size {
+    if key_of(rows[at]) fails error and every row in rows[..at] { key_of(row) succeeds } {
+      fails error
+    }
+  }
+
+  claim if fails { identical(self, old self) } else { @started_like(old self) }
+  claim if succeeds {
+    identical(
+      @fed(),
+      (old self).fed() + rows.map(row => Fed { rank: @secret.rank(key_of(row)), row }),
+    )
+  }
+
   // A failure doesn't undo an edit, so every key is worked out before the first one.
   ranks = rows.map(row => @secret.rank(key_of(row)))
-  for at, rank in ranks { @picks.add(rank, rows[at..at + 1]) }
+  for at, rank in ranks {
+    invariant @picks.size == old @picks.size and @picks.rate == old @picks.rate
+    invariant identical(
+      @picks.fed,
+      old @picks.fed + range_list(0, at).map(i => Fed { rank: ranks[i], row: rows[i] }),
+    )
+
+    @picks.add(rank, rows[at..at + 1])
+  }
+
   @seen += rows.size
 }
 
@@ -203,6 +242,18 @@ pub fn Draw.join(edit self, other: Draw<Row>) fails Mismatch {
   from other
   require @seen <= Int.max_value() - other.seen
 
+  claim if @secret.opened() != other.secret.opened() {
+    fails :different_secret
+  } else if @picks.size != other.picks.size {
+    fails :different_size
+  } else if @picks.rate != other.picks.rate {
+    fails :different_rate
+  } else {
+    succeeds and identical(@fed(), (old self).fed() + other.fed())
+  }
+
+  claim if fails { identical(self, old self) } else { @started_like(old self) }
+
   if not @secret.is_same_as(other.secret) { fail :different_secret }
   if @picks.size != other.picks.size { fail :different_size }
   if @picks.rate != other.picks.rate { fail :different_rate }
@@ -216,11 +267,18 @@ pub data Picked<Row> { rows: List<Row>, seen: Count, chosen: Count, keys: Count 
 
 // Returns copies of the rows that are picked so far, and the counts.
 pub fn Draw.picked(self) -> Picked<Row> {
+  claim identical(result.rows, picked_rows(@fed(), @picks.size, @picks.rate))
+  claim result.seen == @fed().size and result.chosen == result.rows.size
+  claim result.keys == picked_keys(ranks_of(@fed()), @picks.size, @picks.rate).size
+
   rows = @picks.rows()
   Picked { seen: @seen, chosen: rows.size, keys: @picks.key_count(), rows }
 }
 
 fn Secret.rank(self, key: [Field]) -> Rank {
+  claim result.encoded == keys.encoding(key)
+  claim result.hash == siphash.siphash_spec(@opened()[..], keys.encoding(key), 2, 4)
+
   encoded = encode(key)
   Rank { hash: @hash(encoded), encoded }
 }

@@ -3,7 +3,7 @@
 must be proved
 
 import siphash
-import ./audit_sampling { Field, Rate, Sample, Sampler, Secret, encode }
+import ./audit_sampling { Count, Draw, Field, Picked, Rate, Sample, Sampler, Secret, encode }
 import ./src/keys
 
 pub proof fn different_keys_get_different_bytes(a: [Field], b: [Field]) {
@@ -107,4 +107,55 @@ pub fn sample_raw(sampler: Sampler, rows: [RawRow]) -> Sample<RawRow> fails Unre
   }
 
   sampler.sample(rows, raw_key)
+}
+
+// A draw is generic too. These have its claims proved for the same two kinds of row.
+fn draw_of(take secret: Secret, size: Count, rate: Rate, rows: [Row]) -> Draw<Row> {
+  var draw = Draw<Row>.new(secret, size, rate)
+  draw.feed(rows, row => row.key)
+  draw
+}
+
+pub fn feed_raw(edit draw: Draw<RawRow>, rows: [RawRow]) fails Unreadable {
+  from rows
+  require draw.seen <= Int.max_value() - rows.size
+  claim if rows.find_where(row => row.key is none) is some(at) {
+    fails Unreadable(error) and error.payload == rows[at].payload and identical(draw, old draw)
+  } else {
+    succeeds and draw.seen == old draw.seen + rows.size
+  }
+
+  draw.feed(rows, raw_key)
+}
+
+fn fed_in_two(take secret: Secret, size: Count, rate: Rate, a: [Row], b: [Row]) -> Draw<Row> {
+  var draw = draw_of(secret, size, rate, a)
+  draw.feed(b, row => row.key)
+  draw
+}
+
+fn joined(secret: Secret, size: Count, rate: Rate, a: [Row], b: [Row]) -> Draw<Row> {
+  var draw = draw_of(secret, size, rate, a)
+  draw.join(draw_of(secret, size, rate, b))
+  draw
+}
+
+pub proof fn batching_and_joining_change_nothing(
+  secret: Secret,
+  size: Count,
+  rate: Rate,
+  rows: [Row],
+  cut: Size,
+) {
+  require cut <= rows.size
+
+  spec whole = draw_of(secret, size, rate, rows)
+  spec batched = fed_in_two(secret, size, rate, rows[..cut], rows[cut..])
+  spec shared_out = joined(secret, size, rate, rows[..cut], rows[cut..])
+
+  claim identical(batched.picked(), whole.picked())
+  claim identical(shared_out.picked(), whole.picked())
+
+  prove identical(batched.fed(), whole.fed())
+  prove identical(shared_out.fed(), whole.fed())
 }

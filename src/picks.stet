@@ -3,6 +3,7 @@
 // A key that misses the picks, or is pushed out of them, can't come back, since later keys only
 // move it further down the order. So nothing has to be remembered about it.
 
+import ./draw_rules { Fed, has_no_excess, misses, picked_keys, picked_rows, ranks_of, rows_with }
 import ./ranks { Rank, RankQueue }
 import ./rates { Rate, is_below_threshold }
 
@@ -19,28 +20,52 @@ pub type Picks<Row: Copy> {
   groups: Map<Rank, List<Row>> = Map(),
   // The picked keys that the rate doesn't select.
   replaceable: RankQueue = RankQueue.new(),
+  // Every row so far. Only proofs can read it, so it takes no memory.
+  pub readonly fed: ProofOnly<List<Fed<Row>>> = proof_only([]),
 }
-  claim every _, rows in @groups { rows.size > 0 }
+  claim every rank, rows in @groups { rows.size > 0 and identical(rows, rows_with(@fed, rank)) }
+  claim every rank: Rank {
+    @groups.has(rank) or rows_with(@fed, rank).size == 0 or misses(rank, @groups, @size, @rate)
+  }
+  claim has_no_excess(@groups, @size, @rate)
   claim every rank: Rank {
     @replaceable.has(rank) == (@groups.has(rank) and not is_below_threshold(rank.hash, @rate))
   }
 
-pub fn Picks.new(size: Count, rate: Rate) -> Picks<Row> { Picks { size, rate } }
+pub fn Picks.new(size: Count, rate: Rate) -> Picks<Row> {
+  claim result.size == size and result.rate == rate and result.fed.size == 0
+
+  Picks { size, rate }
+}
 
 // Takes in some rows that share a key.
 pub fn Picks.add(edit self, rank: Rank, rows: [Row]) {
   from rows
   proved require rows.size > 0
+  claim @size == old @size and @rate == old @rate
+  claim identical(@fed, old @fed + rows.map(row => Fed { rank, row }))
 
-  if @is_too_late(rank) { return }
+  is_too_late = @is_too_late(rank)
+  proof draw_rules.rows_with_more(@fed, rank, rows)
+  @fed = proof_only(@fed + rows.map(row => Fed { rank, row }))
+  if is_too_late { return }
 
   if not @groups.has(rank) and not is_below_threshold(rank.hash, @rate) { @replaceable.push(rank) }
   @groups.get_or_insert(rank, []).extend(rows)
-  if @groups.size > @size and @replaceable.pop_last() is some(last) { @groups.swap_remove(last) }
+  if @groups.size > @size and @replaceable.pop_last() is some(last) {
+    @groups.swap_remove(last)
+    prove misses(last, @groups, @size, @rate)
+  }
+
+  prove every other: Rank {
+    if misses(other, old @groups, @size, @rate) { misses(other, @groups, @size, @rate) }
+  }
 }
 
 // Whether this key would be the one to be pushed out. Its rows then needn't be copied.
 fn Picks.is_too_late(self, rank: Rank) -> Bool {
+  claim result == misses(rank, @groups, @size, @rate)
+
   @groups.size >= @size
     and not is_below_threshold(rank.hash, @rate)
     and @replaceable.is_all_before(rank)
@@ -50,15 +75,70 @@ fn Picks.is_too_late(self, rank: Rank) -> Bool {
 pub fn Picks.join(edit self, other: Picks<Row>) {
   from other
   proved require @size == other.size, @rate == other.rate
+  claim @size == old @size and @rate == old @rate and identical(@fed, old @fed + other.fed)
 
-  for rank, rows in other.groups { @add(rank, rows) }
+  for rank, rows in other.groups {
+    invariant @size == other.size and @rate == other.rate
+    invariant every key: Rank {
+      identical(
+        rows_with(@fed, key),
+        rows_with(old @fed, key)
+          + (if other.groups.has(key) and not _rest.has(key) {
+            rows_with(other.fed, key)
+          } else {
+            []
+          }),
+      )
+    }
+
+    proof draw_rules.rows_with_more(@fed, rank, rows)
+    @add(rank, rows)
+  }
+
+  prove every rank: Rank { not other.groups.has(rank) or rows_with(@fed, rank).size > 0 }
+  prove every rank: Rank {
+    if misses(rank, other.groups, @size, @rate) { misses(rank, @groups, @size, @rate) }
+  } by {
+    draw_rules.a_miss_carries_over(rank, other.groups, @groups, @size, @rate)
+  }
+
+  proof draw_rules.rows_with_both(old @fed, other.fed)
+  @fed = proof_only(old @fed + other.fed)
 }
 
 pub fn Picks.rows(self) -> List<Row> {
+  claim identical(result, picked_rows(@fed, @size, @rate))
+
   var groups = @groups.entry_list(), rows = List<Row>()
   groups.sort_with((a, b) => a.key < b.key)
-  for group in take groups { rows.append(group.value) }
+
+  spec keys = groups.map(group => group.key)
+  prove every rank: Rank { keys.has(rank) == @groups.has(rank) }
+  proof @keeps_the_picked_keys(keys)
+  prove every at, group in groups { identical(group.value, rows_with(@fed, keys[at])) }
+
+  for at, group in take groups {
+    invariant identical(rows, keys[..at].flat_map(rank => rows_with(@fed, rank)))
+
+    rows.append(group.value)
+  }
+
   rows
 }
 
-pub fn Picks.key_count(self) -> Count { @groups.size }
+pub fn Picks.key_count(self) -> Count {
+  claim result == picked_keys(ranks_of(@fed), @size, @rate).size
+
+  proof @keeps_the_picked_keys(@groups.keys().sorted())
+  @groups.size
+}
+
+proof fn Picks.keeps_the_picked_keys(self, keys: [Rank]) {
+  require draw_rules.is_ascending(keys), keys.size == @groups.size
+  require every rank: Rank { keys.has(rank) == @groups.has(rank) }
+
+  claim keys == picked_keys(ranks_of(@fed), @size, @rate)
+
+  draw_rules.fed_keys_have_rows(@fed)
+  draw_rules.kept_keys_are_the_picks(@groups, keys, ranks_of(@fed), @size, @rate)
+}
