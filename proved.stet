@@ -4,7 +4,10 @@ must be proved
 
 import siphash
 import ./audit_sampling { Count, Draw, Field, Picked, Rate, Sample, Sampler, Secret, encode }
+import ./src/draw_laws
+import ./src/draw_rules
 import ./src/keys
+import ./src/ranks { Rank }
 
 pub proof fn different_keys_get_different_bytes(a: [Field], b: [Field]) {
   claim if a != b { encode(a) != encode(b) }
@@ -110,8 +113,15 @@ pub fn sample_raw(sampler: Sampler, rows: [RawRow]) -> Sample<RawRow> fails Unre
 }
 
 // A draw is generic too. These have its claims proved for the same two kinds of row.
-fn draw_of(take secret: Secret, size: Count, rate: Rate, rows: [Row]) -> Draw<Row> {
-  var draw = Draw<Row>.new(secret, size, rate)
+fn draw_of(secret: [u8; 16], size: Count, rate: Rate, rows: [Row]) -> Draw<Row> {
+  // Each row is ranked as README.md says, from the caller's own bytes.
+  claim succeeds and result.fed().size == rows.size and every at, fed in result.fed() {
+    identical(fed.row, rows[at])
+      and fed.rank.encoded == keys.encoding(rows[at].key)
+      and fed.rank.hash == siphash.siphash_spec(secret[..], keys.encoding(rows[at].key), 2, 4)
+  }
+
+  var draw = Draw<Row>.new(Secret.from_bytes(secret), size, rate)
   draw.feed(rows, row => row.key)
   draw
 }
@@ -128,20 +138,20 @@ pub fn feed_raw(edit draw: Draw<RawRow>, rows: [RawRow]) fails Unreadable {
   draw.feed(rows, raw_key)
 }
 
-fn fed_in_two(take secret: Secret, size: Count, rate: Rate, a: [Row], b: [Row]) -> Draw<Row> {
+fn fed_in_two(secret: [u8; 16], size: Count, rate: Rate, a: [Row], b: [Row]) -> Draw<Row> {
   var draw = draw_of(secret, size, rate, a)
   draw.feed(b, row => row.key)
   draw
 }
 
-fn joined(secret: Secret, size: Count, rate: Rate, a: [Row], b: [Row]) -> Draw<Row> {
+fn joined(secret: [u8; 16], size: Count, rate: Rate, a: [Row], b: [Row]) -> Draw<Row> {
   var draw = draw_of(secret, size, rate, a)
   draw.join(draw_of(secret, size, rate, b))
   draw
 }
 
 pub proof fn batching_and_joining_change_nothing(
-  secret: Secret,
+  secret: [u8; 16],
   size: Count,
   rate: Rate,
   rows: [Row],
@@ -158,4 +168,53 @@ pub proof fn batching_and_joining_change_nothing(
 
   prove identical(batched.fed(), whole.fed())
   prove identical(shared_out.fed(), whole.fed())
+}
+
+// The draw order in README.md's words, so that swapping Rank's fields would be caught.
+pub proof fn ranks_go_by_hash_and_then_by_bytes(a: Rank, b: Rank) {
+  claim (a < b) == (a.hash < b.hash or (a.hash == b.hash and a.encoded < b.encoded))
+}
+
+pub proof fn raising_the_size_or_the_rate_only_adds_at_the_end(
+  secret: [u8; 16],
+  rows: [Row],
+  small: Count,
+  large: Count,
+  low: Rate,
+  high: Rate,
+) {
+  require small <= large, low <= high
+
+  spec shorter = draw_of(secret, small, low, rows)
+  spec longer = draw_of(secret, large, high, rows)
+
+  claim shorter.picked().rows.is_prefix_of(longer.picked().rows)
+
+  prove identical(shorter.fed(), longer.fed())
+  draw_laws.more_only_adds_rows_at_the_end(shorter.fed(), small, large, low, high)
+}
+
+pub proof fn a_draw_picks_exactly_its_size(secret: [u8; 16], size: Count, rate: Rate, rows: [Row]) {
+  spec draw = draw_of(secret, size, rate, rows)
+  spec order = draw_rules.draw_order(draw_rules.ranks_of(draw.fed()))
+  spec selected = order.count(rank => draw_rules.is_selected(rank, rate))
+
+  claim draw.picked().keys == max(min(size, order.size), selected)
+
+  draw_laws.picks_start_the_draw_order(draw_rules.ranks_of(draw.fed()), size, rate)
+}
+
+// Rows count as one key just when their keys are equal, even if other keys have the same hash.
+pub proof fn only_equal_keys_share_a_rank(
+  secret: [u8; 16],
+  size: Count,
+  rate: Rate,
+  a: Row,
+  b: Row,
+) {
+  spec fed = draw_of(secret, size, rate, [a, b]).fed()
+
+  claim (fed[0].rank == fed[1].rank) == (a.key == b.key)
+
+  keys.encoding_is_injective(a.key, b.key)
 }
