@@ -218,3 +218,59 @@ pub proof fn only_equal_keys_share_a_rank(
 
   keys.encoding_is_injective(a.key, b.key)
 }
+
+pub proof fn the_order_of_the_rows_changes_no_key_and_no_count(
+  secret: [u8; 16],
+  size: Count,
+  rate: Rate,
+  a: [Row],
+  b: [Row],
+) {
+  require is_permutation(a, b)
+
+  spec one = draw_of(secret, size, rate, a)
+  spec other = draw_of(secret, size, rate, b)
+
+  claim one.picked().rows.map(row => keys.encoding(row.key))
+    == other.picked().rows.map(row => keys.encoding(row.key))
+  claim one.picked().seen == other.picked().seen
+    and one.picked().chosen == other.picked().chosen
+    and one.picked().keys == other.picked().keys
+
+  prove is_permutation(one.fed(), other.fed())
+  draw_laws.order_changes_no_label(
+    one.fed(),
+    other.fed(),
+    size,
+    rate,
+    row => keys.encoding(row.key),
+  )
+}
+
+// A draw invents no row, loses none that a sampler would select, and never parts two rows that
+// share a key.
+pub proof fn no_row_escapes_a_draw(
+  secret: [u8; 16],
+  size: Count,
+  rate: Rate,
+  rows: [Row],
+  row: Row,
+  twin: Row,
+) {
+  spec draw = draw_of(secret, size, rate, rows)
+  spec picked = draw.picked().rows
+  spec is_selected = Sampler.new(Secret.from_bytes(secret), rate).selects(row.key)
+
+  claim not picked.has(row) or rows.has(row)
+  claim picked.has(row) or not (rows.has(row) and is_selected)
+  claim picked.has(twin) or not (picked.has(row) and rows.has(twin) and twin.key == row.key)
+
+  draw_laws.picked_rows_are_fed_rows(draw.fed(), size, rate, row)
+  draw_laws.picked_rows_are_fed_rows(draw.fed(), size, rate, twin)
+  draw_laws.selected_keys_are_picked(draw_rules.ranks_of(draw.fed()), size, rate)
+  selection_follows_the_format(secret, row.key, rate)
+  if rows.find(row) is some(at) {
+    prove draw_rules.is_selected(draw.fed()[at].rank, rate) == is_selected
+    prove draw_rules.ranks_of(draw.fed()).has(draw.fed()[at].rank)
+  }
+}

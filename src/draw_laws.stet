@@ -56,3 +56,117 @@ pub proof fn more_only_adds_rows_at_the_end<Row: Copy>(
   prove fewer.size <= more.size
   prove more == fewer + more[fewer.size..]
 }
+
+pub proof fn order_changes_no_key(a: [Rank], b: [Rank], size: Int, rate: Int) {
+  require size >= 0, every rank: Rank { a.has(rank) == b.has(rank) }
+
+  claim picked_keys(a, size, rate) == picked_keys(b, size, rate)
+
+  prove every rank in draw_order(a) { draw_order(b).has(rank) }
+  prove every rank in draw_order(b) { draw_order(a).has(rank) }
+
+  same_members_sorted(draw_order(a), draw_order(b), (x, y) => x < y)
+  unfold picked_keys(a, size, rate)
+  unfold picked_keys(b, size, rate)
+}
+
+// Only rows that share a key can trade places, and `label` can't tell those apart.
+pub proof fn order_changes_no_label<Row: Copy>(
+  a: [Fed<Row>],
+  b: [Fed<Row>],
+  size: Int,
+  rate: Int,
+  label: fn(Row) -> [u8],
+) {
+  require size >= 0, is_permutation(a, b)
+  require every each in a { label(each.row) == each.rank.encoded }
+
+  claim picked_keys(ranks_of(a), size, rate) == picked_keys(ranks_of(b), size, rate)
+  claim picked_rows(a, size, rate).map(label) == picked_rows(b, size, rate).map(label)
+
+  prove every rank: Rank { rows_with(a, rank).size == rows_with(b, rank).size } by {
+    unfold rows_with(a, rank)
+    unfold rows_with(b, rank)
+    permutation_filter(a, b, each => each.rank == rank)
+    permutation_size(a.filter(each => each.rank == rank), b.filter(each => each.rank == rank))
+  }
+
+  draw_rules.fed_keys_have_rows(a)
+  draw_rules.fed_keys_have_rows(b)
+  order_changes_no_key(ranks_of(a), ranks_of(b), size, rate)
+
+  prove every each in b { label(each.row) == each.rank.encoded }
+  prove every rank: Rank {
+    rows_with(a, rank).map(label) == rows_with(b, rank).map(label)
+  } by {
+    labels_follow_the_key(a, rank, label)
+    labels_follow_the_key(b, rank, label)
+  }
+
+  labels_agree(a, b, picked_keys(ranks_of(a), size, rate), label)
+}
+
+proof fn labels_follow_the_key<Row: Copy>(fed: [Fed<Row>], rank: Rank, label: fn(Row) -> [u8]) {
+  require every each in fed { label(each.row) == each.rank.encoded }
+
+  claim every row in rows_with(fed, rank) { label(row) == rank.encoded }
+
+  unfold rows_with(fed, rank)
+}
+
+proof fn labels_agree<Row: Copy>(
+  a: [Fed<Row>],
+  b: [Fed<Row>],
+  keys: [Rank],
+  label: fn(Row) -> [u8],
+) {
+  require every rank: Rank {
+    rows_with(a, rank).map(label) == rows_with(b, rank).map(label)
+  }
+
+  claim keys.flat_map(rank => rows_with(a, rank)).map(label)
+    == keys.flat_map(rank => rows_with(b, rank)).map(label)
+}
+
+// A row is picked just when it was fed with a picked key.
+pub proof fn picked_rows_are_fed_rows<Row: Copy + Equal>(
+  fed: [Fed<Row>],
+  size: Int,
+  rate: Int,
+  row: Row,
+) {
+  require size >= 0
+
+  claim picked_rows(fed, size, rate).has(row) == any each in fed {
+    each.row == row and picked_keys(ranks_of(fed), size, rate).has(each.rank)
+  }
+
+  rows_of_keys(fed, picked_keys(ranks_of(fed), size, rate), row)
+}
+
+proof fn rows_of_keys<Row: Copy + Equal>(fed: [Fed<Row>], keys: [Rank], row: Row) {
+  decreases keys.size
+
+  claim keys.flat_map(rank => rows_with(fed, rank)).has(row)
+    == any each in fed { each.row == row and keys.has(each.rank) }
+
+  if keys.last() is some(last) {
+    rows_of_keys(fed, keys[..keys.size - 1], row)
+    prove rows_with(fed, last).has(row)
+        == any each in fed { each.row == row and each.rank == last } by {
+      unfold rows_with(fed, last)
+    }
+  }
+}
+
+pub proof fn selected_keys_are_picked(ranks: [Rank], size: Int, rate: Int) {
+  require size >= 0
+
+  claim every rank in ranks {
+    not is_selected(rank, rate) or picked_keys(ranks, size, rate).has(rank)
+  }
+
+  picks_start_the_draw_order(ranks, size, rate)
+  selected_keys_come_first(draw_order(ranks), rate)
+  prove every rank in ranks { draw_order(ranks).has(rank) }
+}
