@@ -190,7 +190,6 @@ pub proof fn raising_the_size_or_the_rate_only_adds_at_the_end(
 
   claim shorter.picked().rows.is_prefix_of(longer.picked().rows)
 
-  prove identical(shorter.fed(), longer.fed())
   draw_laws.more_only_adds_rows_at_the_end(shorter.fed(), small, large, low, high)
 }
 
@@ -237,7 +236,6 @@ pub proof fn the_order_of_the_rows_changes_no_key_and_no_count(
     and one.picked().chosen == other.picked().chosen
     and one.picked().keys == other.picked().keys
 
-  prove is_permutation(one.fed(), other.fed())
   draw_laws.order_changes_no_label(
     one.fed(),
     other.fed(),
@@ -268,7 +266,6 @@ pub proof fn no_row_escapes_a_draw(
   draw_laws.picked_rows_are_fed_rows(draw.fed(), size, rate, row)
   draw_laws.picked_rows_are_fed_rows(draw.fed(), size, rate, twin)
   draw_laws.selected_keys_are_picked(draw_rules.ranks_of(draw.fed()), size, rate)
-  selection_follows_the_format(secret, row.key, rate)
   if rows.find(row) is some(at) {
     prove draw_rules.is_selected(draw.fed()[at].rank, rate) == is_selected
     prove draw_rules.ranks_of(draw.fed()).has(draw.fed()[at].rank)

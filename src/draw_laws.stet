@@ -22,8 +22,6 @@ pub proof fn picks_start_the_draw_order(ranks: [Rank], size: Int, rate: Int) {
   selected_keys_come_first(order, rate)
   prove order[first..count].filter(rank => is_selected(rank, rate)) == order[first..count]
   prove order[count..].filter(rank => is_selected(rank, rate)) == []
-  prove order[first..] == order[first..count] + order[count..]
-  unfold picked_keys(ranks, size, rate)
 }
 
 proof fn selected_keys_come_first(order: [Rank], rate: Int) {
@@ -53,7 +51,6 @@ pub proof fn more_only_adds_rows_at_the_end<Row: Copy>(
   picks_start_the_draw_order(ranks, large, high)
   fewer = picked_keys(ranks, small, low)
   more = picked_keys(ranks, large, high)
-  prove fewer.size <= more.size
   prove more == fewer + more[fewer.size..]
 }
 
@@ -62,12 +59,7 @@ pub proof fn order_changes_no_key(a: [Rank], b: [Rank], size: Int, rate: Int) {
 
   claim picked_keys(a, size, rate) == picked_keys(b, size, rate)
 
-  prove every rank in draw_order(a) { draw_order(b).has(rank) }
-  prove every rank in draw_order(b) { draw_order(a).has(rank) }
-
   same_members_sorted(draw_order(a), draw_order(b), (x, y) => x < y)
-  unfold picked_keys(a, size, rate)
-  unfold picked_keys(b, size, rate)
 }
 
 // Only rows that share a key can trade places, and `label` can't tell those apart.
@@ -110,8 +102,6 @@ proof fn labels_follow_the_key<Row: Copy>(fed: [Fed<Row>], rank: Rank, label: fn
   require every each in fed { label(each.row) == each.rank.encoded }
 
   claim every row in rows_with(fed, rank) { label(row) == rank.encoded }
-
-  unfold rows_with(fed, rank)
 }
 
 proof fn labels_agree<Row: Copy>(
@@ -168,5 +158,4 @@ pub proof fn selected_keys_are_picked(ranks: [Rank], size: Int, rate: Int) {
 
   picks_start_the_draw_order(ranks, size, rate)
   selected_keys_come_first(draw_order(ranks), rate)
-  prove every rank in ranks { draw_order(ranks).has(rank) }
 }

@@ -81,16 +81,10 @@ pub proof fn kept_keys_are_the_picks<V: Copy>(
   order = draw_order(ranks)
   lowest_keys_come_first(keys, order)
   first = min(size, order.size)
-  prove every at in keys.size..order.size { not keys.has(order[at]) }
   prove every at in keys.size..order.size { misses(order[at], kept, size, rate) }
-  prove first <= keys.size by {
-    if keys.size < order.size { prove misses(order[keys.size], kept, size, rate) }
-  }
 
   prove order[keys.size..].filter(rank => is_selected(rank, rate)) == []
   prove order[first..keys.size].filter(rank => is_selected(rank, rate)) == order[first..keys.size]
-  prove order[first..] == order[first..keys.size] + order[keys.size..]
-  unfold picked_keys(ranks, size, rate)
 }
 
 proof fn lowest_keys_come_first(kept: [Rank], order: [Rank]) {
@@ -103,12 +97,7 @@ proof fn lowest_keys_come_first(kept: [Rank], order: [Rank]) {
 
   claim kept.is_prefix_of(order)
 
-  if kept.size > 0 {
-    prove order.has(kept[0])
-    prove kept.has(order[0])
-    prove kept[0] == order[0]
-    lowest_keys_come_first(kept[1..], order[1..])
-  }
+  if kept.size > 0 { lowest_keys_come_first(kept[1..], order[1..]) }
 }
 
 // A key that missed another draw's picks misses ours too, once we've been offered all of those.
@@ -146,10 +135,6 @@ pub proof fn rows_with_more<Row: Copy>(fed: [Fed<Row>], rank: Rank, rows: [Row])
   }
 
   rows_with_both(fed, more)
-  prove identical(rows_with(more, rank), rows) by { unfold rows_with(more, rank) }
-  prove every other: Rank { other == rank or rows_with(more, other).size == 0 } by {
-    unfold rows_with(more, other)
-  }
 }
 
 pub proof fn fed_keys_have_rows<Row: Copy>(fed: [Fed<Row>]) {

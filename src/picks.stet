@@ -23,6 +23,7 @@ pub type Picks<Row: Copy> {
   // Every row so far. Only proofs can read it, so it takes no memory.
   pub readonly fed: ProofOnly<List<Fed<Row>>> = proof_only([]),
 }
+  // A kept key has all of its rows, and every other key that was fed has missed.
   claim every rank, rows in @groups { rows.size > 0 and identical(rows, rows_with(@fed, rank)) }
   claim every rank: Rank {
     @groups.has(rank) or rows_with(@fed, rank).size == 0 or misses(rank, @groups, @size, @rate)
@@ -57,6 +58,7 @@ pub fn Picks.add(edit self, rank: Rank, rows: [Row]) {
     prove misses(last, @groups, @size, @rate)
   }
 
+  // A key that missed before still does.
   prove every other: Rank {
     if misses(other, old @groups, @size, @rate) { misses(other, @groups, @size, @rate) }
   }
@@ -95,6 +97,7 @@ pub fn Picks.join(edit self, other: Picks<Row>) {
     @add(rank, rows)
   }
 
+  // The rows that the other had dropped change nothing here, so they can count as fed too.
   prove every rank: Rank { not other.groups.has(rank) or rows_with(@fed, rank).size > 0 }
   prove every rank: Rank {
     if misses(rank, other.groups, @size, @rate) { misses(rank, @groups, @size, @rate) }
@@ -113,9 +116,7 @@ pub fn Picks.rows(self) -> List<Row> {
   groups.sort_with((a, b) => a.key < b.key)
 
   spec keys = groups.map(group => group.key)
-  prove every rank: Rank { keys.has(rank) == @groups.has(rank) }
   proof @keeps_the_picked_keys(keys)
-  prove every at, group in groups { identical(group.value, rows_with(@fed, keys[at])) }
 
   for at, group in take groups {
     invariant identical(rows, keys[..at].flat_map(rank => rows_with(@fed, rank)))
@@ -139,6 +140,5 @@ proof fn Picks.keeps_the_picked_keys(self, keys: [Rank]) {
 
   claim keys == picked_keys(ranks_of(@fed), @size, @rate)
 
-  draw_rules.fed_keys_have_rows(@fed)
   draw_rules.kept_keys_are_the_picks(@groups, keys, ranks_of(@fed), @size, @rate)
 }

@@ -49,7 +49,6 @@ pub fn RankQueue.pop_last(edit self) -> Rank? {
 pub fn RankQueue.is_all_before(self, rank: Rank) -> Bool {
   claim result == every other: Rank { not @has(other) or other < rank }
 
-  proof heap_root_is_minimum(@heap.items(), is_later)
   last = @heap.peek() else return true
   last < rank
 }
