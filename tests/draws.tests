@@ -1,6 +1,8 @@
 // Draws, as a user of the package sees them.
 import audit_sampling { Count, Draw, Field, Mismatch, Picked, Rate, Sampler, Secret }
 import parallel
+import sim
+import tasks
 
 const sample_hex = "000102030405060708090a0b0c0d0e0f"
 
@@ -203,4 +205,22 @@ test "raising the size or the rate only adds rows at the end" (
   shorter = draw_of(rows, min(a, b), min(rates.0, rates.1)).picked().rows
   longer = draw_of(rows, max(a, b), max(rates.0, rates.1)).picked().rows
   expect longer.first_items(shorter.size) == shorter
+}
+
+// Feeding could never get this far, but each join with its own copy doubles a draw's count.
+test "a draw counts up to the largest Int, and panics rather than miscount" {
+  var draw = draw_of([1], 0)
+  for _ in 0..62 {
+    draw.join(copy draw)
+    draw.feed([1], number_key)
+  }
+
+  expect draw.picked().seen == Int.max_value()
+
+  sim.allow_panics(1)
+  by_join = each(true, false)
+  expect tasks.isolated(() => {
+    var full = copy draw
+    if by_join { full.join(draw_of([1], 0)) } else { full.feed([1], number_key) }
+  }) fails tasks.StopReport { .. }
 }
