@@ -36,10 +36,50 @@ The demo reads its secret from the environment, as a real program would:
 
 bench/main.stet times a million rows. With three fields in a key, that took about 55 ms on one core, most of it in the hash.
 
+## Drawing a set number of items
+A rate can't promise "60 items", or "1%, but never fewer than 60". A draw can, over any number of batches:
+
+```stet
+import team/audit_sampling { Draw, Secret }
+
+data Order { region: Text, number: Int }
+
+fn main() {
+  secret_bytes = Random.bytes(16)
+  var draw = Draw<Order>.new(Secret.from_bytes(secret_bytes), 60, 10_000)  // 1%, but at least 60.
+
+  for start in 0..6000 by 500 {
+    batch = List.filled_by(500, i => Order { region: "eu", number: start + i })
+    draw.feed(batch, order => [:text(order.region), :int(order.number)])
+  }
+
+  // Picks are final only after the last batch.
+  picked = draw.picked()
+  Console.print("chose {picked.chosen} of {picked.seen}")
+  for order in picked.rows { Console.print("{order.region} {order.number}") }
+}
+```
+
+| Call | What it does |
+|-|-|
+| `Draw<Row>.new(secret, size, rate)` | Starts a draw of the first `size` different keys in the draw order, or all if there are fewer, and also every key that the rate selects. Either may be zero. A negative size panics, and `Count.of(n)` checks one that comes from outside. |
+| `draw.feed(rows, key_of)` | Takes in a batch, and keeps copies of the rows that it picks. If `key_of` fails, the batch fails with the first bad row's error, and the draw stays as it was. |
+| `draw.picked()` | Returns copies of the picked `rows`, the counts of rows `seen` and `chosen`, and the count of `keys` chosen. Feeding may go on afterward. |
+| `draw.seen` | The rows seen so far, without copying any. |
+| `draw.join(other)` | Takes in another draw, as if it had next been fed the other's batches. If they weren't started alike, it changes nothing and fails with the first `Mismatch` of `:different_secret`, `:different_size` and `:different_rate`. |
+
+- **Picks are final only after the last batch,** and the last join. Until then a new key can push a picked one out.
+- **Size counts different keys.** Every row with a picked key is picked, whichever batch brought it, so repeated rows can't use up the sample. Rows with made-up keys do take up places, and only a rate keeps each real row's chance from falling.
+- **Rows come in draw order,** and those that share a key in the order fed. To extend a sample, draw the same rows again with the same secret and a larger size or rate, and carry on down the list.
+- **Give each worker its own draw,** and join each one once. A draw that's joined twice has its rows counted twice.
+- **Use rows that own their contents,** with `Text` and not `Str`, so that each batch can be discarded. Between batches, a draw holds only its picked rows and their keys. During `feed`, it also holds that batch's encoded keys.
+
+bench/draws.stet times a million rows at several sizes and in several orders, as one batch, singly and by joins. With their reading, the slowest took about a second on one core.
+
 ## Running an audit
 - **Use a new secret for each audit.** A key's fate doesn't change while the secret and the rate don't, so a producer can learn it by seeing what was checked.
 - **Tell the producer nothing until its rows are final.** After that, you can give it the retired secret, so that it can confirm the sample.
-- **Don't sample while the producer waits for an answer.** `sample` copies the rows that it selects, so its time gives them away. A row of a megabyte took 100 µs or more when it was selected, and about 1 µs when it wasn't.
+- **Don't sample while the producer waits for an answer.** `sample` and `feed` copy the rows that they pick, so their time gives those away. A row of a megabyte took 100 µs or more when it was selected, and about 1 µs when it wasn't.
 - **Agree on the key's fields, their kinds and their order.** `:int(1)` and `:text("1")` are different keys, and text is compared byte for byte. An `:int` is signed and has 64 bits, so pass a wider number as `:bytes`.
 - **Put a field that you work out in its row first.** `:text` and `:bytes` borrow, so `key_of` can't return what it has just made, such as `id.be_bytes()` or a name in lower case. Write `rows = ids.map(id => (id, id.be_bytes()))`, and then `sampler.sample(rows, row => [:bytes(row.1)])`.
 
@@ -56,29 +96,38 @@ Take the SipHash-2-4 of that, keyed by the secret, as an unsigned 64-bit number.
 
 For example, `[:int(7), :text("eu"), :bytes([9])]` encodes as `01000000000000000702026575030109`. With the secret `000102030405060708090a0b0c0d0e0f`, its hash is `0xc4b46d808839f2fa`, so it's selected at rates of 768,379 and up.
 
+The draw order sorts the different keys by that hash, lowest first. Keys with equal hashes go by their encodings, compared as unsigned bytes from the left, lowest first, and one that's the start of another comes before it. A draw picks the first *size* keys in that order, and every key that its rate selects.
+
+For example, with the same secret, the keys `[:int(1)]` to `[:int(10)]` have the order 10, 2, 7, 3, 4, 8, 6, 1, 5, 9. `[:int(8983453794432468890)]` and `[:int(-7026401747442442926)]` both have the hash `0x9c04e0ffce176a81`, and the positive one comes first.
+
 ## What's proved
 - Two different keys never encode to the same bytes.
 - A secret holds exactly the 16 bytes that it was given, or that its 32 hex digits spell, ignoring whitespace around them. Those inputs are always accepted, and all others are refused.
 - A row is selected exactly when "The format" says: by the SipHash-2-4 of its whole encoded key under that secret, and the rate's threshold.
 - A rate of zero selects nothing, a rate of a million selects everything, and raising the rate never unselects a row. Each holds for a single check and for a batch.
 - A batch succeeds exactly when `key_of` succeeds on every row. It then returns the rows that single checks would pick, in order, with true counts. Otherwise it fails with the first bad row's error, whatever the secret and the rate.
-- The package's own code always finishes and never panics, unless memory runs out. That a rate is in range is checked at run time, where the caller passes it.
+- After any batches and joins, a draw gives every row of the keys that "The format" says it picks, and no other. They're in draw order, and then in the order fed, and its three counts are true.
+- A draw picks exactly *size* keys, unless fewer were fed or its rate selects more. Raising the size or the rate only adds rows at the end of the list.
+- The same rows give a draw the same keys in the same order, and the same counts, however they're ordered, batched or joined.
+- A draw's batch succeeds exactly when `key_of` succeeds on every row, and otherwise fails with the first bad row's error. A join succeeds exactly when the secrets, sizes and rates are the same, and otherwise names the first that differs. Neither failure changes the draw.
+- The package's own code always finishes and never panics, unless memory runs out. That a rate or a size is in range, and that a draw's rows seen stay below 2^63, are checked at run time, where the caller makes the call.
 
 The proofs stop in two places:
-- `sample` is generic, so it's proved for the row types in proved.stet: one that holds any key, and one whose key may be unreadable. The batch's laws about rates use the first. Other row types are only tested, and your own `key_of` can still panic, hang or give two rows one key.
-- They take std's word that its SipHash, LEB128, hex and trimming match their specs.
+- `sample` and `Draw` are generic, so they're proved for the row types in proved.stet: one that holds any key, and one whose key may be unreadable. The batch's laws about rates use the first. So do a draw's, apart from those about a bad row. Other row types are only tested, and your own `key_of` can still panic, hang or give two rows one key.
+- They take std's word that its SipHash, LEB128, hex, trimming, sorting and collections match their specs.
 
 ## What keeps the secret
 These are checked by the compiler and by scripts, and aren't proofs.
-- The compiler refuses a program that prints, logs, compares, JSON-encodes or opens a `Secret`, or puts one in a failure or a port's call, and `trace` leaves its bytes out. test/misuse.sh tries each from a separate project.
-- The compiler refuses any input or output in the package's own code, and any new use of the private methods that open a secret and hash with it.
+- The compiler refuses a program that prints, logs, compares, JSON-encodes or opens a `Secret`, or puts one in a failure or a port's call, and `trace` leaves its bytes out. Nor can a program print, log, compare, JSON-encode or open a `Draw`, whose result holds only rows and counts, and whose errors hold nothing. test/misuse.sh tries each from a separate project.
+- The compiler refuses any input or output in the package's own code, and any new use of the private methods that open a secret, hash with it or compare two for a join.
 - audit_sampling.stet could still unseal a secret in a new function. So test/interface.sh fails on any new `reveal`, and on any change to the seal or the public interface, until someone has judged it safe and listed it there. test/planted_leaks.sh checks that it does.
 
-The bytes or the text that you made a secret from are yours to protect. So is a `Sampler`, since whoever can call it can ask about any key. Nothing here hides a secret from someone who can read the process's memory or time its calls.
+The bytes or the text that you made a secret from are yours to protect. So is a `Sampler` or a `Draw`, since whoever can call one can ask about any key, and a join tells whether two secrets are the same. Nothing here hides a secret from someone who can read the process's memory or time its calls.
 
 ## What's only tested
 - That the format and the hash agree with values from elsewhere: SipHash's published vectors, and a separate version in Python.
 - That the share of rows selected is about the rate.
+- A draw's time, by test/million_rows.sh. Its memory was only measured by hand: a draw of 60 took half a megabyte, whether it was fed a thousand rows or three million.
 - The wording of the errors.
 
 That nobody can predict the sample rests on SipHash and on the secret being random, and isn't proved.
