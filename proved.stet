@@ -7,7 +7,6 @@ import ./audit_sampling { Count, Draw, Field, Picked, Rate, Sample, Sampler, Sec
 import ./src/draw_laws
 import ./src/draw_rules
 import ./src/keys
-import ./src/ranks { Rank }
 
 pub proof fn different_keys_get_different_bytes(a: [Field], b: [Field]) {
   claim if a != b { encode(a) != encode(b) }
@@ -168,11 +167,6 @@ pub proof fn batching_and_joining_change_nothing(
 
   prove identical(batched.fed(), whole.fed())
   prove identical(shared_out.fed(), whole.fed())
-}
-
-// The draw order in README.md's words, so that swapping Rank's fields would be caught.
-pub proof fn ranks_go_by_hash_and_then_by_bytes(a: Rank, b: Rank) {
-  claim (a < b) == (a.hash < b.hash or (a.hash == b.hash and a.encoded < b.encoded))
 }
 
 pub proof fn raising_the_size_or_the_rate_only_adds_at_the_end(

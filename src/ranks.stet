@@ -5,6 +5,11 @@ pub data Rank { hash: u64, encoded: List<u8> }
 
 Rank is Ordered
 
+// The draw order in README.md's words, so that swapping Rank's fields would be caught.
+pub proof fn ranks_go_by_hash_and_then_by_bytes(a: Rank, b: Rank) {
+  claim (a < b) == (a.hash < b.hash or (a.hash == b.hash and a.encoded < b.encoded))
+}
+
 fn is_later(a: Rank, b: Rank) -> Bool { b < a }
 
 pub type RankQueue { heap: Heap<Rank> }
