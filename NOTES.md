@@ -4,7 +4,7 @@
 None.
 
 ## Rules that must always hold
-1. Two different keys never encode to the same bytes, so a crafted key can't borrow another row's fate.
+1. Two different keys never encode to the same bytes, so a crafted key can't borrow another row's fate. Integers differ just when their numbers do, so an unsigned ID of 2^63 or more isn't the negative number with the same bits, and no ID is the same as its bytes.
 2. Every sampler with the same secret and rate picks the same rows, whether it checks one row or a batch, in any order and with any version of this package.
 3. A rate of zero selects nothing, a rate of a million selects everything, and a rate between them selects about that share.
 4. Raising the rate never unselects a row.
@@ -15,10 +15,13 @@ None.
 9. With the same secret, size and rate, the same rows give the same keys in the same draw order, and the same true counts, however they are ordered, batched or joined.
 10. Raising a draw's size or rate only adds rows at the end of its list.
 11. A batch that fails, or a join that's refused, leaves the draw exactly as it was. So does reading it.
+12. A number picks the same rows whether it's given signed or unsigned. It's one key, with one encoding, one hash and one place in the draw order, and a draw that gets it both ways counts one key and keeps both rows.
+13. A key keeps its encoding and its picks from one version to the next, even an ID that's passed as bytes.
 
 ## Other rules
 - Rows that share a key are all selected or all left out, and each one is counted.
 - If a row's key can't be worked out, its whole batch fails with the caller's error for the first such row, at any rate and any size. No row is skipped.
+- Every unsigned 64-bit number is accepted, anywhere in a key.
 - A key may have no fields, and a field may be empty. Neither has a size limit.
 - A secret in hex may be in either case, and spaces, tabs, form feeds and line ends around it are ignored.
 - The package doesn't exchange or rotate secrets. The producer learns the sample only once its rows are final.
