@@ -21,7 +21,8 @@ claim never uses Secret.opened except [Secret.hash, Secret.is_same_as]
 claim never uses Secret.is_same_as except [Draw.join]
 claim never uses Secret.hash except [Sampler.selects, Sampler.sample, Draw.feed]
 
-// One part of a row's composite key: `:int(n)`, `:text(s)` or `:bytes(b)`.
+// One part of a row's composite key: `:int(n)`, `:uint(n)`, `:text(s)` or `:bytes(b)`. Only an
+// integer's number counts, so `:int(7)` and `:uint(7)` make the same key, though they aren't `==`.
 pub type Field = keys.Field
 
 // Returns the bytes that are hashed for a key. README.md gives the format.

@@ -15,6 +15,17 @@ test "the format, worked by hand" {
   expect encoded_hex([:int(7), :text("eu"), :bytes([9])]) == "01000000000000000702026575030109"
 }
 
+const two_to_the_63: u64 = 0x8000_0000_0000_0000
+
+test "the format of an unsigned number, worked by hand" {
+  expect encoded_hex([:uint(0)]) == "010000000000000000"
+  expect encoded_hex([:uint(4_294_967_296)]) == "010000000100000000"
+  expect encoded_hex([:uint(two_to_the_63 - 1)]) == "017fffffffffffffff"
+  expect encoded_hex([:uint(two_to_the_63)]) == "048000000000000000"
+  expect encoded_hex([:uint(u64.max_value())]) == "04ffffffffffffffff"
+  expect encoded_hex([:uint(7), :text("eu"), :bytes([9])]) == "01000000000000000702026575030109"
+}
+
 test "a size takes another byte at each power of 128" {
   (size, header) = each((127, "037f"), (128, "038001"), (16_383, "03ff7f"), (16_384, "03808001"))
   expect encoded_hex([:bytes(List.filled(size, u8(0xaa)))]) == header + "aa".repeat(size)
@@ -29,6 +40,11 @@ test "keys that are crafted to look alike get different bytes" {
   expect encode([]) != encode([:bytes([])])
   expect encode([:int(1), :int(2)]) != encode([:bytes(encode([:int(1), :int(2)]))])
   expect encode([:bytes([0]), :bytes([0])]) != encode([:bytes([0, 3, 1, 0])])
+}
+
+test "an unsigned number encodes as the same signed one, and unlike its bits or bytes" (id: u64) {
+  expect (encode([:uint(id)]) == encode([:int(Int.wrap(id))])) == (id < two_to_the_63)
+  expect encode([:uint(id)]) != encode([:bytes(id.be_bytes())])
 }
 
 // The key of the test vectors that SipHash's authors published.
@@ -84,6 +100,10 @@ test "each key enters the sample at its known rate" {
   expect is_first_selected_at([:bytes([0, 255])], 814_904)
   expect is_first_selected_at([:int(7), :text("eu"), :bytes([9])], 768_379)
   expect is_first_selected_at([:text("x".repeat(300)), :int(1)], 350_174)
+  expect is_first_selected_at([:uint(7), :text("eu"), :bytes([9])], 768_379)
+  expect is_first_selected_at([:uint(two_to_the_63)], 142_656)
+  expect is_first_selected_at([:uint(u64.max_value())], 243_347)
+  expect is_first_selected_at([:text("eu"), :uint(u64.max_value()), :int(-1)], 932_949)
 }
 
 test "the threshold is exact" {
@@ -180,6 +200,31 @@ test "raising the rate keeps every row of a batch's sample" (
   expect low.sample(orders, order_key).rows == larger.filter(order => low.selects(order_key(order)))
 }
 
+test "a batch picks the same rows by unsigned IDs as by signed ones" {
+  sampler = sampler_at(10_000)
+  ids = List.filled_by(6000, id => u64(id))
+  sample = sampler.sample(ids, id => [:text("eu"), :uint(id)])
+  expect sample.chosen == 66 and sample.seen == 6000
+  expect sample.rows[..3] == [102, 196, 241] and sample.rows.last() == 5862
+  expect sample == sampler.sample(ids, id => [:text("eu"), :int(Int(id))])
+}
+
+// These came from the Python implementation too.
+test "a batch of the largest unsigned IDs picks its known rows" {
+  ids = List.filled_by(100, i => u64.max_value() - u64(i))
+  sample = sampler_at(100_000).sample(ids, id => [:uint(id)])
+  expect sample.rows.map(id => u64.max_value() - id) == [4, 10, 14, 22, 24, 33, 59, 67, 77, 83, 86]
+}
+
+test "IDs that are passed as bytes keep their own sample" {
+  sampler = sampler_at(10_000)
+  rows = List.filled_by(100_000, id => (u64(id), u64(id).be_bytes()))
+  as_bytes = sampler.sample(rows, row => [:bytes(row.1)])
+  as_numbers = sampler.sample(rows, row => [:uint(row.0)])
+  expect as_bytes.chosen == 1002 and as_numbers.chosen == 946
+  expect as_bytes.rows.count(row => as_numbers.rows.has(row)) == 9
+}
+
 // README.md's way to sample a batch by a field that has to be worked out.
 test "a batch of numbers too wide for an :int picks the rows that single checks do" {
   sampler = sampler_at(500_000)
@@ -227,9 +272,15 @@ fn plain_sized(contents: [u8]) -> List<u8> {
   concat([bytes, [u8(size)], contents])
 }
 
+fn plain_integer(n: i128) -> List<u8> {
+  tag: u8 = if n > Int.max_value() { 4 } else { 1 }
+  concat([[tag], List.filled_by(8, i => u8.wrap(n >> (56 - 8 * i)))])
+}
+
 fn plain_encoding(key: [Field]) -> List<u8> {
   key.flat_map(field => match field {
-    :int(n) => concat([[1], List.filled_by(8, i => u8.wrap(n >> (56 - 8 * i)))])
+    :int(n) => plain_integer(n)
+    :uint(n) => plain_integer(n)
     :text(text) => concat([[2], plain_sized(text)])
     :bytes(bytes) => concat([[3], plain_sized(bytes)])
   })

@@ -5,17 +5,22 @@
 
 import leb128
 
-pub type Field = int(Int) | text(Str) | bytes([u8])
+pub type Field = int(Int) | uint(u64) | text(Str) | bytes([u8])
 
 const int_tag: u8 = 1
 const text_tag: u8 = 2
 const bytes_tag: u8 = 3
+
+// For a number that no Int holds. Under `int_tag`, it would have a negative number's encoding.
+const large_int_tag: u8 = 4
 
 // The format. Sizes are varints because hashing takes most of a row's time, and grows with its
 // bytes.
 spec fn field_encoding(field: Field) -> [u8] {
   match field {
     :int(n) => [1] + big_endian_bytes(Int(u64.wrap(n)), 8)
+    :uint(n) if n < (1 << 63) => [1] + big_endian_bytes(Int(n), 8)
+    :uint(n) => [4] + big_endian_bytes(Int(n), 8)
     :text(text) => [2] + leb128.encoding(text.size) + text.bytes
     :bytes(bytes) => [3] + leb128.encoding(bytes.size) + bytes
   }
@@ -37,6 +42,10 @@ inline fn write_field(edit out: List<u8>, field: Field) {
     :int(n) => {
       out.push(int_tag)
       out.put_be64(u64.wrap(n))
+    }
+    :uint(n) => {
+      out.push(if n <= u64(Int.max_value()) { int_tag } else { large_int_tag })
+      out.put_be64(n)
     }
     :text(text) => write_sized(edit out, text_tag, text)
     :bytes(bytes) => write_sized(edit out, bytes_tag, bytes)

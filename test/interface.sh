@@ -34,7 +34,7 @@ pub data Picked<Row> { rows: List<Row>, seen: Count, chosen: Count, keys: Count 
 pub fn Draw.picked(self) -> Picked<Row>
 
 src/keys.stet
-pub type Field = int(Int) | text(Str) | bytes([u8])
+pub type Field = int(Int) | uint(u64) | text(Str) | bytes([u8])
 
 src/rates.stet
 pub type Rate = Int where 0 <= it <= million
