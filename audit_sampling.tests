@@ -336,8 +336,8 @@ test "a batch whose keys may be unreadable agrees with the plain version" (
 
 data Item { id: Int, serial: Int }
 
-// Small ids repeat, and the last two have equal hashes under the sample secret.
-type Id = Int where 0 <= it < 14
+// Small ids repeat, 12 and 13 have equal hashes under the sample secret, and 13 and 14 equal bits.
+type Id = Int where 0 <= it < 15
 
 fn item_key(item: Item) -> List<Field> {
   match item.id {
@@ -346,6 +346,8 @@ fn item_key(item: Item) -> List<Field> {
     2 => [:int(3), :bytes([0])]
     12 => [:int(8983453794432468890)]
     13 => [:int(-7026401747442442926)]
+    14 => [:uint(u64.wrap(-7026401747442442926))]
+    0..12 if item.serial % 2 == 1 => [:uint(u64(item.id))]
     0..12 => [:int(item.id)]
     else => fail BadLine { line: "{item.serial}" }
   }

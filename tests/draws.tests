@@ -174,6 +174,61 @@ expect "{Mismatch.different_secret}" == "draws with different secrets can't be j
 expect "{Mismatch.different_size}" == "draws with different sizes can't be joined"
 expect "{Mismatch.different_rate}" == "draws with different rates can't be joined"
 
+test "a draw puts a number in the same place, signed or unsigned" {
+  var draw = new_draw<Int>(10)
+  draw.feed(one_to_ten, n => [if n % 2 == 1 { :int(n) } else { :uint(u64(n)) }])
+  expect draw.picked().rows == draw_order
+  expect counts(draw) == Counts { seen: 10, chosen: 10, keys: 10 }
+}
+
+type Id = signed(Int) | unsigned(u64)
+type Mixed = (Id, Text)
+
+fn mixed_key(row: Mixed) -> List<Field> {
+  match row.0 {
+    :signed(n) => [:int(n)]
+    :unsigned(n) => [:uint(n)]
+  }
+}
+
+fn mixed_labels(draw: Draw<Mixed>) -> Text { draw.picked().rows.map(row => row.1).join(" ") }
+
+test "a number that comes signed and unsigned is one key, in a batch, a later one or a join" {
+  var draw = new_draw<Mixed>(2)
+  draw.feed(
+    [(:signed(2), "a"), (:unsigned(7), "b"), (:unsigned(2), "c"), (:signed(3), "d")],
+    mixed_key,
+  )
+  expect mixed_labels(draw) == "a c b"
+  expect counts(draw) == Counts { seen: 4, chosen: 3, keys: 2 }
+
+  more: List<Mixed> = [(:signed(7), "e"), (:unsigned(10), "f"), (:signed(2), "g")]
+  var second = new_draw<Mixed>(2)
+  second.feed(more, mixed_key)
+
+  by_join = each(true, false)
+  if by_join { draw.join(second) } else { draw.feed(more, mixed_key) }
+  expect mixed_labels(draw) == "f a c g"
+  expect counts(draw) == Counts { seen: 7, chosen: 4, keys: 2 }
+}
+
+// This order came from a separate implementation, in Python.
+test "a large unsigned ID isn't the negative number with the same bits" {
+  rows: List<Mixed> = [
+    (:signed(Int.min_value()), "-2^63"),
+    (:signed(-1), "-1"),
+    (:signed(Int.max_value()), "2^63-1"),
+    (:unsigned(0x7fff_ffff_ffff_ffff), "2^63-1"),
+    (:unsigned(0x8000_0000_0000_0000), "2^63"),
+    (:unsigned(u64.max_value()), "2^64-1"),
+  ]
+
+  var draw = new_draw<Mixed>(6)
+  draw.feed(rows, mixed_key)
+  expect mixed_labels(draw) == "2^63-1 2^63-1 2^63 2^64-1 -1 -2^63"
+  expect counts(draw) == Counts { seen: 6, chosen: 6, keys: 5 }
+}
+
 test "a draw that takes in its own copy has each row twice" {
   var draw = draw_of(one_to_ten, 2)
   draw.join(copy draw)
