@@ -6,12 +6,26 @@ import siphash
 import ./audit_sampling { Count, Draw, Field, Picked, Rate, Sample, Sampler, Secret, encode }
 import ./src/draw_laws
 import ./src/draw_rules
-import ./src/keys
+import ./src/keys { is_same_key }
 
 pub proof fn different_keys_get_different_bytes(a: [Field], b: [Field]) {
-  claim if a != b { encode(a) != encode(b) }
+  claim if not is_same_key(a, b) { encode(a) != encode(b) }
 
   keys.encoding_is_injective(a, b)
+}
+
+pub proof fn the_same_key_gets_the_same_bytes_and_fate(sampler: Sampler, a: [Field], b: [Field]) {
+  require is_same_key(a, b)
+
+  claim encode(a) == encode(b) and sampler.selects(a) == sampler.selects(b)
+
+  keys.same_keys_encode_alike(a, b)
+}
+
+// This doesn't rest on `is_same_key`, so a slip there can't let an ID borrow another's fate.
+pub proof fn only_the_number_counts(signed: Int, unsigned: u64, other: u64) {
+  claim (encode([:int(signed)]) == encode([:uint(unsigned)])) == (signed == Int(unsigned))
+  claim (encode([:uint(other)]) == encode([:uint(unsigned)])) == (other == unsigned)
 }
 
 // README.md's rule, from the caller's own bytes to the answer. The right side runs none of the
@@ -197,7 +211,7 @@ pub proof fn a_draw_picks_exactly_its_size(secret: [u8; 16], size: Count, rate: 
   draw_laws.picks_start_the_draw_order(draw_rules.ranks_of(draw.fed()), size, rate)
 }
 
-// Rows count as one key just when their keys are equal, even if other keys have the same hash.
+// Rows count as one key just when their keys are the same, even if other keys have the same hash.
 pub proof fn only_equal_keys_share_a_rank(
   secret: [u8; 16],
   size: Count,
@@ -207,9 +221,10 @@ pub proof fn only_equal_keys_share_a_rank(
 ) {
   spec fed = draw_of(secret, size, rate, [a, b]).fed()
 
-  claim (fed[0].rank == fed[1].rank) == (a.key == b.key)
+  claim (fed[0].rank == fed[1].rank) == is_same_key(a.key, b.key)
 
   keys.encoding_is_injective(a.key, b.key)
+  keys.same_keys_encode_alike(a.key, b.key)
 }
 
 pub proof fn the_order_of_the_rows_changes_no_key_and_no_count(
@@ -255,8 +270,10 @@ pub proof fn no_row_escapes_a_draw(
 
   claim not picked.has(row) or rows.has(row)
   claim picked.has(row) or not (rows.has(row) and is_selected)
-  claim picked.has(twin) or not (picked.has(row) and rows.has(twin) and twin.key == row.key)
+  claim picked.has(twin)
+    or not (picked.has(row) and rows.has(twin) and is_same_key(twin.key, row.key))
 
+  keys.same_keys_encode_alike(twin.key, row.key)
   draw_laws.picked_rows_are_fed_rows(draw.fed(), size, rate, row)
   draw_laws.picked_rows_are_fed_rows(draw.fed(), size, rate, twin)
   draw_laws.selected_keys_are_picked(draw_rules.ranks_of(draw.fed()), size, rate)

@@ -7,6 +7,18 @@ import leb128
 
 pub type Field = int(Int) | uint(u64) | text(Str) | bytes([u8])
 
+// What makes two keys the same, whatever the format. An integer counts only by its number.
+pub spec fn is_same_key(a: [Field], b: [Field]) -> Bool {
+  a.size == b.size and every at in 0..a.size { is_same_field(a[at], b[at]) }
+}
+
+spec fn is_same_field(a: Field, b: Field) -> Bool {
+  match (a, b) {
+    (:int(signed), :uint(unsigned)) | (:uint(unsigned), :int(signed)) => signed == Int(unsigned)
+    else => a == b
+  }
+}
+
 const int_tag: u8 = 1
 const text_tag: u8 = 2
 const bytes_tag: u8 = 3
@@ -58,11 +70,22 @@ inline fn write_sized(edit out: List<u8>, tag: u8, contents: [u8]) {
   out.extend(contents)
 }
 
-// The rest of this file proves that different keys have different encodings.
+// The rest of this file proves that two keys have the same encoding just when they're the same key.
+
+pub proof fn same_keys_encode_alike(a: [Field], b: [Field]) {
+  decreases a.size
+  claim if is_same_key(a, b) { encoding(a) == encoding(b) }
+
+  if a.size > 0 and is_same_key(a, b) {
+    first_field_comes_first(a)
+    first_field_comes_first(b)
+    same_keys_encode_alike(a[1..], b[1..])
+  }
+}
 
 pub proof fn encoding_is_injective(a: [Field], b: [Field]) {
   decreases a.size
-  claim if encoding(a) == encoding(b) { a == b }
+  claim if encoding(a) == encoding(b) { is_same_key(a, b) }
 
   // Equal encodings start with the same field, and then the rest of each key is a shorter case.
   if a.size > 0 { first_field_comes_first(a) }
@@ -82,7 +105,7 @@ proof fn first_field_comes_first(key: [Field]) {
 proof fn field_has_one_reading(a: Field, after_a: [u8], b: Field, after_b: [u8]) {
   require field_encoding(a) + after_a == field_encoding(b) + after_b
 
-  claim a == b and after_a == after_b
+  claim is_same_field(a, b) and after_a == after_b
 
   // The tags rule out fields of different kinds, and every integer takes eight bytes.
   match (a, b) {
