@@ -282,3 +282,56 @@ pub proof fn no_row_escapes_a_draw(
     prove draw_rules.ranks_of(draw.fed()).has(draw.fed()[at].rank)
   }
 }
+
+// The key as it's written by someone who reads each ID as signed, wherever an Int holds it.
+fn as_signed(key: [Field]) -> List<Field> {
+  claim keys.encoding(result) == keys.encoding(key)
+
+  signed =
+    key.map(field => if field is :uint(id) and Int.of(id) is some(n) { :int(n) } else { field })
+  proof keys.same_keys_encode_alike(signed, key)
+  signed
+}
+
+fn signed_sample_of(sampler: Sampler, rows: [Row]) -> Sample<Row> {
+  sampler.sample(rows, row => as_signed(row.key))
+}
+
+pub proof fn a_batch_picks_the_same_rows_signed_or_unsigned(sampler: Sampler, rows: [Row]) {
+  // A check always returns, unless memory runs out.
+  require every row in rows { sampler.selects(row.key) returns _ }
+  require every row in rows { sampler.selects(as_signed(row.key)) returns _ }
+
+  claim identical(
+    signed_sample_of(sampler, rows).rows,
+    rows.filter(row => sampler.selects(row.key)),
+  )
+
+  filter_same(rows, row => sampler.selects(as_signed(row.key)), row => sampler.selects(row.key))
+}
+
+fn signed_draw_of(secret: [u8; 16], size: Count, rate: Rate, rows: [Row]) -> Draw<Row> {
+  claim succeeds and result.fed().size == rows.size and every at, fed in result.fed() {
+    identical(fed.row, rows[at])
+      and fed.rank.encoded == keys.encoding(rows[at].key)
+      and fed.rank.hash == siphash.siphash_spec(secret[..], keys.encoding(rows[at].key), 2, 4)
+  }
+
+  var draw = Draw<Row>.new(Secret.from_bytes(secret), size, rate)
+  draw.feed(rows, row => as_signed(row.key))
+  draw
+}
+
+pub proof fn a_draw_picks_the_same_rows_signed_or_unsigned(
+  secret: [u8; 16],
+  size: Count,
+  rate: Rate,
+  rows: [Row],
+) {
+  spec signed = signed_draw_of(secret, size, rate, rows)
+  spec as_given = draw_of(secret, size, rate, rows)
+
+  claim identical(signed.picked(), as_given.picked())
+
+  prove identical(signed.fed(), as_given.fed())
+}
