@@ -306,8 +306,6 @@ pub proof fn a_batch_picks_the_same_rows_signed_or_unsigned(sampler: Sampler, ro
     signed_sample_of(sampler, rows).rows,
     rows.filter(row => sampler.selects(row.key)),
   )
-
-  filter_same(rows, row => sampler.selects(as_signed(row.key)), row => sampler.selects(row.key))
 }
 
 fn signed_draw_of(secret: [u8; 16], size: Count, rate: Rate, rows: [Row]) -> Draw<Row> {

@@ -76,6 +76,7 @@ pub proof fn same_keys_encode_alike(a: [Field], b: [Field]) {
   decreases a.size
   claim if is_same_key(a, b) { encoding(a) == encoding(b) }
 
+  // The first fields encode alike, and the rest of each key is a shorter case.
   if a.size > 0 and is_same_key(a, b) {
     first_field_comes_first(a)
     first_field_comes_first(b)
