@@ -25,7 +25,7 @@ fn main() {
 |-|-|
 | `Secret.from_bytes(bytes)`, `Secret.from_hex(text)` | Makes a secret from 16 bytes, or their 32 hex digits, and otherwise fails with `InvalidSecret`. They have to be random, which it can't check: it accepts zeros or a password. |
 | `Sampler.new(secret, rate)` | The rate is in parts per million, and one outside 0 to 1,000,000 panics. `Rate.of(n)` checks one that comes from outside. |
-| `sampler.selects(key)` | Says whether one row is in the sample. A key is a list of `:int(n)`, `:text(s)` and `:bytes(b)`. |
+| `sampler.selects(key)` | Says whether one row is in the sample. A key is a list of `:int(n)`, `:uint(n)`, `:text(s)` and `:bytes(b)`. |
 | `sampler.sample(rows, key_of)` | Returns the selected `rows` in their order, and the counts `seen` and `chosen`. |
 | `encode(key)` | Returns the bytes that are hashed for a key. |
 
@@ -35,6 +35,26 @@ The demo reads its secret from the environment, as a real program would:
     AUDIT_SECRET=$(od -An -N16 -tx1 /dev/urandom | tr -d ' ') tmp/demo
 
 bench/main.stet times a million rows. With three fields in a key, that took about 55 ms on one core, most of it in the hash.
+
+## Unsigned IDs
+`:uint` takes any `u64`, straight from the row, anywhere in a key:
+
+```stet
+import team/audit_sampling { Sampler, Secret }
+
+data Payment { region: Text, id: u64 }
+
+fn main() {
+  sampler = Sampler.new(Secret.from_bytes(Random.bytes(16)), 10_000)
+
+  payments = List.filled_by(5000, i => Payment { region: "eu", id: u64.max_value() - u64(i) })
+  sample = sampler.sample(payments, payment => [:text(payment.region), :uint(payment.id)])
+  Console.print("chose {sample.chosen} of {sample.seen}")
+}
+```
+
+- **Only the number counts.** `:uint(7)` and `:int(7)` make the same key, and a draw that gets both counts one key and keeps both rows. Stet's `==` still tells those two fields apart, so compare keys by `encode`.
+- **An ID isn't its bits or its bytes.** `:uint(u64.max_value())` and `:int(-1)` are different keys, so if a signed column holds a large ID as a negative number, pass `:uint(u64.wrap(n))`. An ID that's passed as `:bytes` keeps the sample that it had, which isn't `:uint`'s, so both sides should change over together, between audits.
 
 ## Drawing a set number of items
 A rate can't promise "60 items", or "1%, but never fewer than 60". A draw can, over any number of batches:
@@ -80,8 +100,8 @@ bench/draws.stet times a million rows at several sizes and in several orders, as
 - **Use a new secret for each audit.** A key's fate doesn't change while the secret and the rate don't, so a producer can learn it by seeing what was checked.
 - **Tell the producer nothing until its rows are final.** After that, you can give it the retired secret, so that it can confirm the sample.
 - **Don't sample while the producer waits for an answer.** `sample` and `feed` copy the rows that they pick, so their time gives those away. A row of a megabyte took 100 µs or more when it was selected, and about 1 µs when it wasn't.
-- **Agree on the key's fields, their kinds and their order.** `:int(1)` and `:text("1")` are different keys, and text is compared byte for byte. An `:int` is signed and has 64 bits, so pass a wider number as `:bytes`.
-- **Put a field that you work out in its row first.** `:text` and `:bytes` borrow, so `key_of` can't return what it has just made, such as `id.be_bytes()` or a name in lower case. Write `rows = ids.map(id => (id, id.be_bytes()))`, and then `sampler.sample(rows, row => [:bytes(row.1)])`.
+- **Agree on the key's fields, their kinds and their order.** `:int(1)` and `:text("1")` are different keys, and text is compared byte for byte. `:int` and `:uint` are one kind, and only a number that fits neither, such as a 128-bit ID, needs `:bytes`.
+- **Put a field that you work out in its row first.** `:text` and `:bytes` borrow, so `key_of` can't return what it has just made, such as a name in lower case. Write `rows = names.map(name => (name, name.lower_ascii()))`, and then `sampler.sample(rows, row => [:text(row.1)])`.
 
 ## The format
 To pick the same rows in another language, join the encodings of the key's fields:
@@ -89,19 +109,22 @@ To pick the same rows in another language, join the encodings of the key's field
 | Field | Bytes |
 |-|-|
 | `:int` | `01`, and the number as 8 big-endian bytes in two's complement |
+| `:uint` below 2^63 | `01`, and the number as 8 big-endian bytes, just as for that `:int` |
+| `:uint` of 2^63 or more | `04`, and the number as 8 big-endian bytes |
 | `:text` | `02`, its size in bytes as an unsigned LEB128 in its shortest form, and its UTF-8 |
 | `:bytes` | `03`, its size in the same form, and the bytes |
 
 Take the SipHash-2-4 of that, keyed by the secret, as an unsigned 64-bit number. The row is selected if `hash * 1000000 < rate * 2^64`.
 
-For example, `[:int(7), :text("eu"), :bytes([9])]` encodes as `01000000000000000702026575030109`. With the secret `000102030405060708090a0b0c0d0e0f`, its hash is `0xc4b46d808839f2fa`, so it's selected at rates of 768,379 and up.
+For example, `[:int(7), :text("eu"), :bytes([9])]` encodes as `01000000000000000702026575030109`. With the secret `000102030405060708090a0b0c0d0e0f`, its hash is `0xc4b46d808839f2fa`, so it's selected at rates of 768,379 and up. The same goes for that key with `:uint(7)`. `[:uint(18446744073709551615)]` encodes as `04ffffffffffffffff`, has the hash `0x3e4bf930dd543ff4`, and is selected at 243,347 and up.
 
 The draw order sorts the different keys by that hash, lowest first. Keys with equal hashes go by their encodings, compared as unsigned bytes from the left, lowest first, and one that's the start of another comes before it. A draw picks the first *size* keys in that order, and every key that its rate selects.
 
 For example, with the same secret, the keys `[:int(1)]` to `[:int(10)]` have the order 10, 2, 7, 3, 4, 8, 6, 1, 5, 9. `[:int(8983453794432468890)]` and `[:int(-7026401747442442926)]` both have the hash `0x9c04e0ffce176a81`, and the positive one comes first.
 
 ## What's proved
-- Two different keys never encode to the same bytes.
+- Two different keys never encode to the same bytes. Keys are the same when their fields are, and integers when their numbers are.
+- A number has one encoding and picks the same rows, whether it's given signed or unsigned: in a single check, a batch and a draw. A draw that gets it both ways counts one key, and never parts its rows.
 - A secret holds exactly the 16 bytes that it was given, or that its 32 hex digits spell, ignoring whitespace around them. Those inputs are always accepted, and all others are refused.
 - A row is selected exactly when "The format" says: by the SipHash-2-4 of its whole encoded key under that secret, and the rate's threshold.
 - A rate of zero selects nothing, a rate of a million selects everything, and raising the rate never unselects a row. Each holds for a single check and for a batch.
@@ -125,7 +148,7 @@ These are checked by the compiler and by scripts, and aren't proofs.
 The bytes or the text that you made a secret from are yours to protect. So is a `Sampler` or a `Draw`, since whoever can call one can ask about any key, and a join tells whether two secrets are the same. Nothing here hides a secret from someone who can read the process's memory or time its calls.
 
 ## What's only tested
-- That the format and the hash agree with values from elsewhere: SipHash's published vectors, and a separate version in Python.
+- That the format and the hash agree with values from elsewhere: SipHash's published vectors, and a separate version in Python. Those fixed values also check that keys keep their encodings and picks from one version to the next.
 - That the share of rows selected is about the rate.
 - A draw's time, by test/million_rows.sh. Its memory was only measured by hand: a draw of 60 took half a megabyte, whether it was fed a thousand rows or three million.
 - The wording of the errors.

@@ -226,7 +226,18 @@ test "IDs that are passed as bytes keep their own sample" {
 }
 
 // README.md's way to sample a batch by a field that has to be worked out.
-test "a batch of numbers too wide for an :int picks the rows that single checks do" {
+test "a batch of names in lower case picks the rows that single checks do" {
+  sampler = sampler_at(500_000)
+  names = List.filled_by(100, i => "Name {i}")
+  rows = names.map(name => (name, name.lower_ascii()))
+
+  sample = sampler.sample(rows, row => [:text(row.1)])
+  expect sample.rows.map(row => row.0)
+    == names.filter(name => sampler.selects([:text(name.lower_ascii())]))
+  expect is_plausible(sample.chosen, 100, 0.5)
+}
+
+test "a batch of IDs that are passed as bytes picks the rows that single checks do" {
   sampler = sampler_at(500_000)
   ids = List.filled_by(100, i => u64.max_value() - u64(i))
   rows = ids.map(id => (id, id.be_bytes()))
