@@ -123,20 +123,20 @@ The draw order sorts the different keys by that hash, lowest first. Keys with eq
 For example, with the same secret, the keys `[:int(1)]` to `[:int(10)]` have the order 10, 2, 7, 3, 4, 8, 6, 1, 5, 9. `[:int(8983453794432468890)]` and `[:int(-7026401747442442926)]` both have the hash `0x9c04e0ffce176a81`, and the positive one comes first.
 
 ## What's proved
-- Two different keys never encode to the same bytes. Keys are the same when their fields are, and integers when their numbers are.
+- Two different keys never encode to the same bytes. Two keys are the same if they have the same fields in the same order, where `:int(7)` and `:uint(7)` count as the same field.
 - A number has one encoding and picks the same rows, whether it's given signed or unsigned: in a single check, a batch and a draw. A draw that gets it both ways counts one key, and never parts its rows.
-- A secret holds exactly the 16 bytes that it was given, or that its 32 hex digits spell, ignoring whitespace around them. Those inputs are always accepted, and all others are refused.
+- A secret holds exactly the 16 bytes that it was given, or that its 32 hex digits spell, ignoring ASCII whitespace around them. Those inputs are always accepted, and all others are refused.
 - A row is selected exactly when "The format" says: by the SipHash-2-4 of its whole encoded key under that secret, and the rate's threshold.
 - A rate of zero selects nothing, a rate of a million selects everything, and raising the rate never unselects a row. Each holds for a single check and for a batch.
 - A batch succeeds exactly when `key_of` succeeds on every row. It then returns the rows that single checks would pick, in order, with true counts. Otherwise it fails with the first bad row's error, whatever the secret and the rate.
 - After any batches and joins, a draw gives every row of the keys that "The format" says it picks, and no other. They're in draw order, and then in the order fed, and its three counts are true.
 - A draw picks exactly *size* keys, unless fewer were fed or its rate selects more. Raising the size or the rate only adds rows at the end of the list.
-- The same rows give a draw the same keys in the same order, and the same counts, however they're ordered, batched or joined.
+- A draw picks the same keys in the same order, with the same counts, however its rows are ordered, batched or joined.
 - A draw's batch succeeds exactly when `key_of` succeeds on every row, and otherwise fails with the first bad row's error. A join succeeds exactly when the secrets, sizes and rates are the same, and otherwise names the first that differs. Neither failure changes the draw.
-- The package's own code always finishes and never panics, unless memory runs out. That a rate or a size is in range, and that a draw's rows seen stay below 2^63, are checked at run time, where the caller makes the call.
+- The package's own code always finishes and never panics, unless memory runs out. But your call panics if its rate or size is out of range, or if it would take a draw to 2^63 rows seen. Those are checked at run time.
 
 The proofs stop in two places:
-- `sample` and `Draw` are generic, so they're proved for the row types in proved.stet: one that holds any key, and one whose key may be unreadable. The batch's laws about rates use the first. So do a draw's, apart from those about a bad row. Other row types are only tested, and your own `key_of` can still panic, hang or give two rows one key.
+- Batches and draws are proved for the rows and the `key_of` functions in proved.stet. Those rows can hold any key, and for the rules about a bad row, a key that can't be read. Other row types run the same code, but are only tested. Your own `key_of` can still panic, hang or give two different rows one key.
 - They take std's word that its SipHash, LEB128, hex, trimming, sorting and collections match their specs.
 
 ## What keeps the secret
