@@ -32,5 +32,39 @@ runs() {
   "$work/program" >"$work/output" 2>&1 || fail "didn't run"
 }
 
-# That goes for every example, including any that's added later.
+# The last example has to have printed exactly this.
+printed() {
+  [ "$(cat "$work/output")" = "$1" ] || fail "didn't print '$1'"
+}
+
+# The tests on standard input have to pass. They can call the last example's functions.
+passes() {
+  cat >src/main.tests
+  stet test src/main.tests >"$work/output" 2>&1 || fail "failed its tests"
+  rm src/main.tests
+}
+
+runs 'Checking that keys are unique'
+printed 'eu 2 is repeated'
+passes <<'END'
+fn repeats(batches: [List<List<Field>>]) -> List<List<Field>> {
+  var seen_keys = Set<List<u8>>(), found = List<List<Field>>()
+  for batch in batches {
+    for key in batch { if is_repeat(edit seen_keys, key) { found.push(key) } }
+  }
+
+  found
+}
+
+test "it finds the key that 6,000 rows hide under" {
+  honest: List<List<Field>> = List.filled_by(6000, number => [:int(number)])
+  hidden: List<List<Field>> = List.filled(6000, [:int(7000)])
+  expect repeats([honest, hidden]) == hidden[1..]
+}
+
+expect repeats([[[:int(7)]], [[:uint(7)]]]) == [[:uint(7)]]
+expect repeats([[[:int(1)], [:text("1")]], [[:int(-1)], [:uint(u64.max_value())]]]) == []
+END
+
+# Every other example has to run too, including any that's added later.
 for example in "$work/examples"/*; do runs "${example##*/}"; done

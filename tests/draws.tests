@@ -75,6 +75,13 @@ test "size counts different keys, and every row with a picked key is picked" {
   expect counts(draw) == Counts { seen: 7, chosen: 4, keys: 2 }
 }
 
+// That's why README.md has the consumer check that keys are unique.
+test "half of the rows can escape a draw under one key, and its counts don't show it" {
+  draw = draw_of(List.filled_by(6000, number => number) + List.filled(6000, 7000), 60, 10_000)
+  expect not draw.picked().rows.has(7000)
+  expect counts(draw) == Counts { seen: 12_000, chosen: 60, keys: 60 }
+}
+
 type BadLine { line: Text }
 
 fn line_key(line: Str) -> List<Field> { [:int(line.to_int() else fail BadLine { line })] }
