@@ -47,6 +47,8 @@ passes() {
 runs 'Checking that keys are unique'
 printed 'eu 2 is repeated'
 passes <<'END'
+import team/audit_sampling { Draw, Secret }
+
 fn repeats(batches: [List<List<Field>>]) -> List<List<Field>> {
   var seen_keys = Set<List<u8>>(), found = List<List<Field>>()
   for batch in batches {
@@ -64,6 +66,26 @@ test "it finds the key that 6,000 rows hide under" {
 
 expect repeats([[[:int(7)]], [[:uint(7)]]]) == [[:uint(7)]]
 expect repeats([[[:int(1)], [:text("1")]], [[:int(-1)], [:uint(u64.max_value())]]]) == []
+
+// Few fields, and ones that look alike, so that keys often repeat or nearly do.
+table Lookalike | field: Field {
+  signed        | :int(1)
+  unsigned      | :uint(1)
+  text          | :text("1")
+  bytes         | :bytes("1")
+  empty         | :text("")
+  negative      | :int(-1)
+  largest       | :uint(u64.max_value())
+}
+
+type ShortKey = List<Lookalike> where it.size <= 2
+
+test "it reports each row that gets no chance of its own in a draw" (drawn: List<List<ShortKey>>) {
+  batches = drawn.map(batch => batch.map(key => key.map(lookalike => lookalike.field)))
+  var draw = Draw<List<Field>>.new(Secret.from_hex("000102030405060708090a0b0c0d0e0f"), 0, 1_000_000)
+  for batch in batches { draw.feed(batch, key => key) }
+  expect repeats(batches).size == draw.seen - draw.picked().keys
+}
 END
 
 # Every other example has to run too, including any that's added later.
