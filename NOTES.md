@@ -19,7 +19,7 @@ None.
 13. A key keeps its encoding and its picks from one version to the next, even an ID that's passed as bytes.
 
 ## Other rules
-- Rows that share a key are all selected or all left out, and each one is counted.
+- Rows that share a key are all selected or all left out, and each one is counted. The package doesn't refuse a repeated key, so the consumer has to check that keys are unique over the whole audit.
 - If a row's key can't be worked out, its whole batch fails with the caller's error for the first such row, at any rate and any size. No row is skipped.
 - Every unsigned 64-bit number is accepted, anywhere in a key.
 - A key may have no fields, and a field may be empty. Neither has a size limit.

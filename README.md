@@ -99,9 +99,37 @@ bench/draws.stet times a million rows at several sizes and in several orders, as
 ## Running an audit
 - **Use a new secret for each audit.** A key's fate doesn't change while the secret and the rate don't, so a producer can learn it by seeing what was checked.
 - **Tell the producer nothing until its rows are final.** After that, you can give it the retired secret, so that it can confirm the sample.
+- **Check that keys are unique over the whole audit,** as shown below. Rows that share a key share a fate, so a producer who chooses its keys can put all its bad rows under one, and they get only one chance of being picked. With 6,000 bad rows under one key, a 1% audit catches them one time in a hundred, and its counts look normal. With a key each, it all but always catches one.
 - **Don't sample while the producer waits for an answer.** `sample` and `feed` copy the rows that they pick, so their time gives those away. A row of a megabyte took 100 µs or more when it was selected, and about 1 µs when it wasn't.
 - **Agree on the key's fields, their kinds and their order.** `:int(1)` and `:text("1")` are different keys, and text is compared byte for byte. `:int` and `:uint` are one kind, and only a number that fits neither, such as a 128-bit ID, needs `:bytes`.
 - **Put a field that you work out in its row first.** `:text` and `:bytes` borrow, so `key_of` can't return what it has just made, such as a name in lower case. Write `rows = names.map(name => (name, name.lower_ascii()))`, and then `sampler.sample(rows, row => [:text(row.1)])`.
+
+### Checking that keys are unique
+The package doesn't check this, so the consumer has to. Two keys are the same just when `encode` gives them the same bytes:
+
+```stet
+import team/audit_sampling { Field, encode }
+
+data Order { region: Text, number: Int }
+
+// Remembers a key, and says whether it had been seen before.
+fn is_repeat(edit seen_keys: Set<List<u8>>, key: [Field]) -> Bool { not seen_keys.add(encode(key)) }
+
+fn main() {
+  batches = [[1, 2], [3, 2]].map(numbers => numbers.map(number => Order { region: "eu", number }))
+
+  var seen_keys = Set<List<u8>>()  // One set for the whole audit, and not one for each batch.
+  for batch in batches {
+    for order in batch {
+      if is_repeat(edit seen_keys, [:text(order.region), :int(order.number)]) {
+        Console.print("{order.region} {order.number} is repeated")
+      }
+    }
+  }
+}
+```
+
+Check the same key that you sample by, for every row of every batch and worker, picked or not. If one repeats, refuse the delivery, or audit all of that key's rows as well as the sample. The check needs no secret, but unlike a draw, it keeps every key in memory.
 
 ## The format
 To pick the same rows in another language, join the encodings of the key's fields:
