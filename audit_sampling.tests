@@ -79,6 +79,24 @@ test "a secret that isn't hex is refused" {
   expect Secret.from_hex(text) fails :not_hex
 }
 
+const all_same_message = "a sampling secret has to be random, so its bytes can't all be the same"
+
+test "a secret whose bytes are all the same is refused" {
+  bytes = List.filled(16, u8(each(0x00, 0xff, 0x20)))
+  expect Secret.from_bytes(bytes) fails error and "{error}" == all_same_message
+}
+
+test "a secret whose bytes are all the same is refused as hex too" {
+  text = each("0".repeat(32), "0".repeat(32) + "\n", "abABabABabABabABabABabABabABabAB")
+  expect Secret.from_hex(text) fails error and "{error}" == all_same_message
+}
+
+test "zeros of the wrong size, or that aren't hex, are refused for that" {
+  expect Secret.from_bytes(List.filled(15, u8(0))) fails :wrong_size
+  expect Secret.from_hex("0".repeat(each(30, 34))) fails :wrong_size
+  expect Secret.from_hex("0".repeat(31)) fails :not_hex
+}
+
 expect "{InvalidSecret.wrong_size}"
   == "a sampling secret has to be 16 bytes, which is 32 hex digits"
 

@@ -30,6 +30,12 @@ test "a mistyped secret is refused without being logged" {
     == Run { code: 2, printed: "", logged: [message] }
 }
 
+test "a blank secret is refused without being logged" {
+  message = "AUDIT_SECRET isn't valid: "
+    + "a sampling secret has to be random, so its bytes can't all be the same"
+  expect run_with("0".repeat(32)) == Run { code: 2, printed: "", logged: [message] }
+}
+
 test "there's no default secret" {
   message = "set AUDIT_SECRET to 32 random hex digits"
   expect run_with("") == Run { code: 2, printed: "", logged: [message] }

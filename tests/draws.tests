@@ -35,6 +35,18 @@ test "a draw picks the first keys in the draw order, or all if there are fewer" 
   expect counts(draw) == Counts { seen: 10, chosen: picked, keys: picked }
 }
 
+test "a secret with just one byte that differs is accepted, and keeps its picks" {
+  (hex, picked) = each(
+    ("00000000000000000000000000000001", [1, 5, 7]),
+    ("01000000000000000000000000000000", [9, 10, 8]),
+    ("fffffffffffffffeffffffffffffffff", [10, 1, 7]),
+  )
+
+  var draw = Draw<Int>.new(Secret.from_hex(hex), 3, 0)
+  draw.feed(one_to_ten, number_key)
+  expect draw.picked().rows == picked
+}
+
 test "a draw that was fed nothing gives no rows and three zeros" {
   draw = new_draw<Int>(3)
   expect draw.picked().rows == []
