@@ -39,6 +39,14 @@ sealed Hidden
 // What decides the sample. It can't be printed, logged, compared or read back. Keep it from the
 // producer, and use a new one for each audit.
 pub type Secret { bytes: Hidden<[u8; 16]> }
+  // However it was made, it isn't blank, as a buffer that was never filled would be.
+  claim has_different_bytes(@opened()[..])
+
+internal spec fn has_different_bytes(bytes: [u8]) -> Bool {
+  any one in bytes {
+    any other in bytes { one != other }
+  }
+}
 
 // This is the only place that opens a secret. Claims call it to say what one holds.
 fn Secret.opened(self) -> [u8; 16] { reveal @bytes }

@@ -91,6 +91,20 @@ test "a secret whose bytes are all the same is refused as hex too" {
   expect Secret.from_hex(text) fails error and "{error}" == all_same_message
 }
 
+test "one byte that differs, anywhere, is what gets a secret accepted" (fill: u8, flip: u8) {
+  for at in 0..16 {
+    var bytes = [fill; 16]
+    bytes[at] ^= flip
+    if flip == 0 {
+      expect Secret.from_bytes(bytes) fails error and "{error}" == all_same_message
+      expect Secret.from_hex(codec.hex(bytes)) fails error and "{error}" == all_same_message
+    } else {
+      expect Secret.from_bytes(bytes).opened() == bytes
+      expect Secret.from_hex(codec.hex(bytes)).opened() == bytes
+    }
+  }
+}
+
 test "zeros of the wrong size, or that aren't hex, are refused for that" {
   expect Secret.from_bytes(List.filled(15, u8(0))) fails :wrong_size
   expect Secret.from_hex("0".repeat(each(30, 34))) fails :wrong_size
