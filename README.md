@@ -23,7 +23,7 @@ fn main() {
 
 | Call | What it does |
 |-|-|
-| `Secret.from_bytes(bytes)`, `Secret.from_hex(text)` | Makes a secret from 16 bytes, or their 32 hex digits, and otherwise fails with `InvalidSecret`. They have to be random, which it can't check: it accepts zeros or a password. |
+| `Secret.from_bytes(bytes)`, `Secret.from_hex(text)` | Makes a secret from 16 bytes, or their 32 hex digits, and otherwise fails with the `InvalidSecret` `:wrong_size` or `:not_hex`. If all 16 bytes are the same, as in a buffer that was never filled, it fails with `:all_bytes_same`. They have to be random, and that's all it checks: a password or a counting pattern still gets through. |
 | `Sampler.new(secret, rate)` | The rate is in parts per million, and one outside 0 to 1,000,000 panics. `Rate.of(n)` checks one that comes from outside. |
 | `sampler.selects(key)` | Says whether one row is in the sample. A key is a list of `:int(n)`, `:uint(n)`, `:text(s)` and `:bytes(b)`. |
 | `sampler.sample(rows, key_of)` | Returns the selected `rows` in their order, and the counts `seen` and `chosen`. |
@@ -153,7 +153,8 @@ For example, with the same secret, the keys `[:int(1)]` to `[:int(10)]` have the
 ## What's proved
 - Two different keys never encode to the same bytes. Two keys are the same if they have the same fields in the same order, where `:int(7)` and `:uint(7)` count as the same field.
 - A number has one encoding and picks the same rows, whether it's given signed or unsigned: in a single check, a batch and a draw. A draw that gets it both ways counts one key, and never parts its rows.
-- A secret holds exactly the 16 bytes that it was given, or that its 32 hex digits spell, ignoring ASCII whitespace around them. Those inputs are always accepted, and all others are refused.
+- A secret is accepted exactly when it's 16 bytes, or their 32 hex digits, and those bytes aren't all the same. ASCII whitespace around the digits is ignored. It holds exactly those bytes, and the rules below hold for every secret that's accepted.
+- Any other input is refused: first if it isn't hex, then for its size, and then because its bytes are all the same.
 - A row is selected exactly when "The format" says: by the SipHash-2-4 of its whole encoded key under that secret, and the rate's threshold.
 - A rate of zero selects nothing, a rate of a million selects everything, and raising the rate never unselects a row. Each holds for a single check and for a batch.
 - A batch succeeds exactly when `key_of` succeeds on every row. It then returns the rows that single checks would pick, in order, with true counts. Otherwise it fails with the first bad row's error, whatever the secret and the rate.
@@ -169,7 +170,7 @@ The proofs stop in two places:
 
 ## What keeps the secret
 These are checked by the compiler and by scripts, and aren't proofs.
-- The compiler refuses a program that prints, logs, compares, JSON-encodes or opens a `Secret`, or puts one in a failure or a port's call, and `trace` leaves its bytes out. Nor can a program print, log, compare, JSON-encode or open a `Draw`, whose result holds only rows and counts, and whose errors hold nothing. test/misuse.sh tries each from a separate project.
+- The compiler refuses a program that prints, logs, compares, JSON-encodes or opens a `Secret`, or puts one in a failure or a port's call, and `trace` leaves its bytes out. Nor can a program print, log, compare, JSON-encode or open a `Draw`, whose result holds only rows and counts, and whose errors hold nothing. Nor does a refused secret's error hold anything of the input. test/misuse.sh tries each from a separate project.
 - The compiler refuses any input or output in the package's own code, and any new use of the private methods that open a secret, hash with it or compare two for a join.
 - audit_sampling.stet could still unseal a secret in a new function. So test/interface.sh fails on any new `reveal`, and on any change to the seal or the public interface, until someone has judged it safe and listed it there. test/planted_leaks.sh checks that it does.
 

@@ -42,7 +42,7 @@ pub type Secret { bytes: Hidden<[u8; 16]> }
   // However it was made, it isn't blank, as a buffer that was never filled would be.
   claim has_different_bytes(@opened()[..])
 
-internal spec fn has_different_bytes(bytes: [u8]) -> Bool {
+spec fn has_different_bytes(bytes: [u8]) -> Bool {
   any one in bytes {
     any other in bytes { one != other }
   }
@@ -52,23 +52,29 @@ internal spec fn has_different_bytes(bytes: [u8]) -> Bool {
 fn Secret.opened(self) -> [u8; 16] { reveal @bytes }
 
 // These hold nothing of the input, since a mistyped secret is most of the real one.
-pub type InvalidSecret = wrong_size | not_hex
+pub type InvalidSecret = wrong_size | not_hex | all_bytes_same
 
 InvalidSecret is Shown {
   fn text(self) -> LogLine {
     match self {
       :wrong_size => "a sampling secret has to be 16 bytes, which is 32 hex digits"
       :not_hex => "a sampling secret has to be written as pairs of hex digits"
+      :all_bytes_same => "a sampling secret has to be random, so its bytes can't all be the same"
     }
   }
 }
 
-// Makes a secret from 16 bytes, which have to be random, as those of `Random.bytes(16)` are.
+// Makes a secret from 16 bytes, which have to be random, as those of `Random.bytes(16)` are. It
+// can't check that, and only refuses bytes that are all the same.
 pub fn Secret.from_bytes(bytes: [u8]) -> Secret fails InvalidSecret {
-  claim fails == (bytes.size != 16)
-  claim if succeeds { result.opened()[..] == bytes } else { fails :wrong_size }
+  claim succeeds == (bytes.size == 16 and has_different_bytes(bytes))
+  claim if succeeds { result.opened()[..] == bytes }
+  claim if fails {
+    if bytes.size != 16 { fails :wrong_size } else { fails :all_bytes_same }
+  }
 
   if bytes.size != 16 { fail :wrong_size }
+  if bytes.all(byte => byte == bytes[0]) { fail :all_bytes_same }
   var array = [u8(0); 16]
   array.copy_from(bytes)
   Secret { bytes: Hidden(array) }
@@ -78,13 +84,14 @@ pub fn Secret.from_bytes(bytes: [u8]) -> Secret fails InvalidSecret {
 pub fn Secret.from_hex(text: Str) -> Secret fails InvalidSecret {
   spec digits = text.trim().bytes
 
-  claim succeeds == (codec.is_hex(digits) and digits.size == 32)
-  claim if succeeds {
-    codec.hex_decoded(digits) is some(bytes) and result.opened()[..] == bytes
-  }
-
-  claim if fails {
-    if codec.is_hex(digits) { fails :wrong_size } else { fails :not_hex }
+  claim if not codec.is_hex(digits) {
+    fails :not_hex
+  } else if digits.size != 32 {
+    fails :wrong_size
+  } else if codec.hex_decoded(digits) is some(bytes) and has_different_bytes(bytes) {
+    succeeds and result.opened()[..] == bytes
+  } else {
+    fails :all_bytes_same
   }
 
   Secret.from_bytes(codec.from_hex(text.trim()) else fail :not_hex)

@@ -61,7 +61,9 @@ test "the hash is SipHash-2-4, however the secret was written" {
   expect secret.hash(List.filled_by(15, i => u8(i))) == 0xa129_ca61_49be_45e5
 }
 
-test "a secret holds the bytes that it was given" (bytes: [u8; 16]) {
+type SecretBytes = [u8; 16] where it != [it[0]; 16]
+
+test "a secret holds the bytes that it was given" (bytes: SecretBytes) {
   hex = codec.hex(bytes)
   expect Secret.from_bytes(bytes).opened() == bytes
   expect Secret.from_hex(hex).opened() == bytes
@@ -79,16 +81,14 @@ test "a secret that isn't hex is refused" {
   expect Secret.from_hex(text) fails :not_hex
 }
 
-const all_same_message = "a sampling secret has to be random, so its bytes can't all be the same"
-
 test "a secret whose bytes are all the same is refused" {
   bytes = List.filled(16, u8(each(0x00, 0xff, 0x20)))
-  expect Secret.from_bytes(bytes) fails error and "{error}" == all_same_message
+  expect Secret.from_bytes(bytes) fails :all_bytes_same
 }
 
 test "a secret whose bytes are all the same is refused as hex too" {
   text = each("0".repeat(32), "0".repeat(32) + "\n", "abABabABabABabABabABabABabABabAB")
-  expect Secret.from_hex(text) fails error and "{error}" == all_same_message
+  expect Secret.from_hex(text) fails :all_bytes_same
 }
 
 test "one byte that differs, anywhere, is what gets a secret accepted" (fill: u8, flip: u8) {
@@ -96,8 +96,8 @@ test "one byte that differs, anywhere, is what gets a secret accepted" (fill: u8
     var bytes = [fill; 16]
     bytes[at] ^= flip
     if flip == 0 {
-      expect Secret.from_bytes(bytes) fails error and "{error}" == all_same_message
-      expect Secret.from_hex(codec.hex(bytes)) fails error and "{error}" == all_same_message
+      expect Secret.from_bytes(bytes) fails :all_bytes_same
+      expect Secret.from_hex(codec.hex(bytes)) fails :all_bytes_same
     } else {
       expect Secret.from_bytes(bytes).opened() == bytes
       expect Secret.from_hex(codec.hex(bytes)).opened() == bytes
@@ -115,6 +115,9 @@ expect "{InvalidSecret.wrong_size}"
   == "a sampling secret has to be 16 bytes, which is 32 hex digits"
 
 expect "{InvalidSecret.not_hex}" == "a sampling secret has to be written as pairs of hex digits"
+
+expect "{InvalidSecret.all_bytes_same}"
+  == "a sampling secret has to be random, so its bytes can't all be the same"
 
 fn sampler_at(rate: Rate) -> Sampler { Sampler.new(Secret.from_hex(sample_hex), rate) }
 
@@ -334,7 +337,7 @@ fn plain_selects(secret: [u8; 16], key: [Field], rate: Int) -> Bool {
 }
 
 test "the package agrees with a plain version" (
-  secret: [u8; 16],
+  secret: SecretBytes,
   keys: List<List<Field>>,
   rate: Rate,
 ) {
@@ -353,13 +356,13 @@ test "a key with a huge field, or very many fields, agrees with the plain versio
   keys: List<List<Field>> = [[:bytes(huge), :int(1)], List.filled_by(10_000, i => Field.int(i)), []]
   for key in keys { expect encode(key) == plain_encoding(key) }
 
-  secret = [u8(7); 16]
+  secret = Secret.from_hex(sample_hex).opened()
   sample = Sampler.new(Secret.from_bytes(secret), 500_000).sample(keys, key => key)
   expect sample.rows == keys.filter(key => plain_selects(secret, key, 500_000))
 }
 
 test "a batch whose keys may be unreadable agrees with the plain version" (
-  secret: [u8; 16],
+  secret: SecretBytes,
   ids: List<Int?>,
   rate: Rate,
 ) {
@@ -423,7 +426,7 @@ fn items_of(ids: [Id], step_number: Int) -> List<Item> {
 }
 
 test "a draw agrees with the plain version after every step" (
-  any_secret: [u8; 16]?,
+  any_secret: SecretBytes?,
   size: Id,
   any_rate: Rate?,
   steps: List<Step>,
@@ -461,7 +464,7 @@ test "a draw agrees with the plain version after every step" (
 
 test "a draw of thousands of keys, in four parts, agrees with the plain order" {
   (size, rate) = each((1, 0), (700, 0), (700, 300_000), (700, 400_000), (5000, 0))
-  secret = [u8(7); 16]
+  secret = Secret.from_hex(sample_hex).opened()
   ids = List.filled_by(6000, i => i * 7 % 2000)
 
   var draw = Draw<Int>.new(Secret.from_bytes(secret), size, rate)

@@ -28,9 +28,17 @@ pub proof fn only_the_number_counts(signed: Int, unsigned: u64, other: u64) {
   claim (encode([:uint(other)]) == encode([:uint(unsigned)])) == (other == unsigned)
 }
 
+// The bytes of any secret that's accepted.
+pub type SecretBytes = [u8; 16] where it.any(byte => byte != it[0])
+
+// So a law about all SecretBytes leaves out no secret.
+pub proof fn only_secret_bytes_make_a_secret(bytes: [u8; 16]) {
+  claim (Secret.from_bytes(bytes) succeeds) == (SecretBytes.of(bytes) is not none)
+}
+
 // README.md's rule, from the caller's own bytes to the answer. The right side runs none of the
 // package's code, so no slip there can change both sides.
-pub proof fn selection_follows_the_format(secret_bytes: [u8; 16], key: [Field], rate: Rate) {
+pub proof fn selection_follows_the_format(secret_bytes: SecretBytes, key: [Field], rate: Rate) {
   spec hash = siphash.siphash_spec(secret_bytes[..], keys.encoding(key), 2, 4)
 
   claim Sampler.new(Secret.from_bytes(secret_bytes), rate).selects(key)
@@ -126,7 +134,7 @@ pub fn sample_raw(sampler: Sampler, rows: [RawRow]) -> Sample<RawRow> fails Unre
 }
 
 // A draw is generic too. These have its claims proved for the same two kinds of row.
-fn draw_of(secret: [u8; 16], size: Count, rate: Rate, rows: [Row]) -> Draw<Row> {
+fn draw_of(secret: SecretBytes, size: Count, rate: Rate, rows: [Row]) -> Draw<Row> {
   // Each row is ranked as README.md says, from the caller's own bytes.
   claim succeeds and result.fed().size == rows.size and every at, fed in result.fed() {
     identical(fed.row, rows[at])
@@ -151,20 +159,20 @@ pub fn feed_raw(edit draw: Draw<RawRow>, rows: [RawRow]) fails Unreadable {
   draw.feed(rows, raw_key)
 }
 
-fn fed_in_two(secret: [u8; 16], size: Count, rate: Rate, a: [Row], b: [Row]) -> Draw<Row> {
+fn fed_in_two(secret: SecretBytes, size: Count, rate: Rate, a: [Row], b: [Row]) -> Draw<Row> {
   var draw = draw_of(secret, size, rate, a)
   draw.feed(b, row => row.key)
   draw
 }
 
-fn joined(secret: [u8; 16], size: Count, rate: Rate, a: [Row], b: [Row]) -> Draw<Row> {
+fn joined(secret: SecretBytes, size: Count, rate: Rate, a: [Row], b: [Row]) -> Draw<Row> {
   var draw = draw_of(secret, size, rate, a)
   draw.join(draw_of(secret, size, rate, b))
   draw
 }
 
 pub proof fn batching_and_joining_change_nothing(
-  secret: [u8; 16],
+  secret: SecretBytes,
   size: Count,
   rate: Rate,
   rows: [Row],
@@ -184,7 +192,7 @@ pub proof fn batching_and_joining_change_nothing(
 }
 
 pub proof fn raising_the_size_or_the_rate_only_adds_at_the_end(
-  secret: [u8; 16],
+  secret: SecretBytes,
   rows: [Row],
   small: Count,
   large: Count,
@@ -201,7 +209,12 @@ pub proof fn raising_the_size_or_the_rate_only_adds_at_the_end(
   draw_laws.more_only_adds_rows_at_the_end(shorter.fed(), small, large, low, high)
 }
 
-pub proof fn a_draw_picks_exactly_its_size(secret: [u8; 16], size: Count, rate: Rate, rows: [Row]) {
+pub proof fn a_draw_picks_exactly_its_size(
+  secret: SecretBytes,
+  size: Count,
+  rate: Rate,
+  rows: [Row],
+) {
   spec draw = draw_of(secret, size, rate, rows)
   spec order = draw_rules.draw_order(draw_rules.ranks_of(draw.fed()))
   spec selected = order.count(rank => draw_rules.is_selected(rank, rate))
@@ -213,7 +226,7 @@ pub proof fn a_draw_picks_exactly_its_size(secret: [u8; 16], size: Count, rate: 
 
 // Rows count as one key just when their keys are the same, even if other keys have the same hash.
 pub proof fn only_equal_keys_share_a_rank(
-  secret: [u8; 16],
+  secret: SecretBytes,
   size: Count,
   rate: Rate,
   a: Row,
@@ -228,7 +241,7 @@ pub proof fn only_equal_keys_share_a_rank(
 }
 
 pub proof fn the_order_of_the_rows_changes_no_key_and_no_count(
-  secret: [u8; 16],
+  secret: SecretBytes,
   size: Count,
   rate: Rate,
   a: [Row],
@@ -257,7 +270,7 @@ pub proof fn the_order_of_the_rows_changes_no_key_and_no_count(
 // A draw invents no row, loses none that a sampler would select, and never parts two rows that
 // share a key.
 pub proof fn no_row_escapes_a_draw(
-  secret: [u8; 16],
+  secret: SecretBytes,
   size: Count,
   rate: Rate,
   rows: [Row],
@@ -308,7 +321,7 @@ pub proof fn a_batch_picks_the_same_rows_signed_or_unsigned(sampler: Sampler, ro
   )
 }
 
-fn signed_draw_of(secret: [u8; 16], size: Count, rate: Rate, rows: [Row]) -> Draw<Row> {
+fn signed_draw_of(secret: SecretBytes, size: Count, rate: Rate, rows: [Row]) -> Draw<Row> {
   claim succeeds and result.fed().size == rows.size and every at, fed in result.fed() {
     identical(fed.row, rows[at])
       and fed.rank.encoded == keys.encoding(rows[at].key)
@@ -321,7 +334,7 @@ fn signed_draw_of(secret: [u8; 16], size: Count, rate: Rate, rows: [Row]) -> Dra
 }
 
 pub proof fn a_draw_picks_the_same_rows_signed_or_unsigned(
-  secret: [u8; 16],
+  secret: SecretBytes,
   size: Count,
   rate: Rate,
   rows: [Row],

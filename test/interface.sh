@@ -13,7 +13,7 @@ audit_sampling.stet
 pub type Field = keys.Field
 pub fn encode(key: [Field]) -> List<u8>
 pub type Secret { bytes: Hidden<[u8; 16]> }
-pub type InvalidSecret = wrong_size | not_hex
+pub type InvalidSecret = wrong_size | not_hex | all_bytes_same
 InvalidSecret is Shown
 pub fn Secret.from_bytes(bytes: [u8]) -> Secret fails InvalidSecret
 pub fn Secret.from_hex(text: Str) -> Secret fails InvalidSecret

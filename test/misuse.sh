@@ -56,7 +56,7 @@ prints '10000' 'Console.print("{sampler.rate}")'
 prints '10000' 'Console.print(json.encode(sampler.rate))'
 prints '[2, 3] of 3' 'Console.print("{draw.picked().rows} of {draw.seen}")'
 prints "draws with different secrets can't be joined" \
-  'draw.join(Draw.new(Secret.from_bytes([0; 16]), 2, 0)) catch e { Console.print("{e}") }'
+  'draw.join(Draw.new(Secret.from_bytes("any other secret"), 2, 0)) catch e { Console.print("{e}") }'
 
 refused not-printable 'Console.print("{secret}")'
 refused not-printable 'Console.print("{sampler}")'
@@ -83,6 +83,10 @@ refused unmet-trait 'Console.print(json.encode(draw))'
 refused not-comparable '_ = draw == draw'
 refused private-field '_ = draw.secret'
 refused private-field '_ = draw.picks'
+
+# A refusal holds nothing of the input, even in a debug print.
+prints "e = a sampling secret has to be random, so its bytes can't all be the same" \
+  '_ = Secret.from_bytes([0xab; 16]) catch e { trace(e); secret }'
 
 # A debug print compiles, but leaves the bytes out.
 prints 'secret = Secret { .. }' 'trace(secret)'
