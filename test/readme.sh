@@ -88,5 +88,19 @@ test "it reports each row that gets no chance of its own in a draw" (drawn: List
 }
 END
 
+runs 'Drawing with several workers'
+printed 'chose 60 of 6000'
+passes <<'END'
+fn sample_secret() -> Secret { Secret.from_hex("000102030405060708090a0b0c0d0e0f") }
+
+test "two workers' reports give the whole draw, with true counts" {
+  orders = List.filled_by(6000, number => Order { region: "eu", number })
+  picked = draw_on_cores(sample_secret(), 60, 0, [copy orders[..3000], copy orders[3000..]])
+  numbers = picked.rows.map(order => order.number)
+  expect numbers.size == 60 and numbers[..3] == [5010, 1106, 4900] and numbers.last() == 5628
+  expect picked.seen == 6000 and picked.chosen == 60 and picked.keys == 60
+}
+END
+
 # Every other example has to run too, including any that's added later.
 for example in "$work/examples"/*; do runs "${example##*/}"; done
