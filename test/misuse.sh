@@ -13,12 +13,16 @@ stet add "$package" team/audit_sampling >/dev/null
 # Writes a program that has a secret, a sampler and a draw, and then runs the given line.
 write_program() {
   cat >src/main.stet <<END
+import cores
 import json
+import parallel
+import queue
+import tasks
 import team/audit_sampling { Draw, Sampler, Secret }
 
 data Config { name: Text, secret: Secret }
 
-port Journal { note(config: Config) }
+port Journal { note(config: Config); keep(draw: Draw<Int>) }
 
 fn main() {
   secret = Secret.from_hex("000102030405060708090a0b0c0d0e0f")
@@ -48,7 +52,7 @@ prints() {
 refused() {
   write_program "$2"
   if stet check >"$work/output" 2>&1; then fail "wasn't refused: $2"; fi
-  grep -q "^src/main.stet:13:[0-9]*: error: $1:" "$work/output" || fail "wasn't refused as $1: $2"
+  grep -q "^src/main.stet:17:[0-9]*: error: $1:" "$work/output" || fail "wasn't refused as $1: $2"
 }
 
 # What isn't secret can be used in the same ways.
@@ -83,6 +87,18 @@ refused unmet-trait 'Console.print(json.encode(draw))'
 refused not-comparable '_ = draw == draw'
 refused private-field '_ = draw.secret'
 refused private-field '_ = draw.picks'
+
+# Only the workers that README.md names can return one.
+prints '3' 'Console.print("{parallel.map([1], _ => copy draw)[0].seen}")'
+prints '3' 'Console.print("{parallel.fold(1, 1, draw, (_, _) => {}, (_, _) => {}).seen}")'
+prints '3' 'Console.print("{tasks.map([1], _ => copy draw)[0].seen}")'
+prints '3' 'Console.print("{cores.compute(() => copy draw)?.seen else 0}")'
+prints '3' 'Console.print("{cores.without_blocking(() => copy draw).seen}")'
+refused shared-by-tasks '_ = cores.map([1], _ => copy draw)'
+refused shared-by-tasks '_ = cores.fold([1], :in_order, 0, _ => copy draw, (_, _) => {})'
+refused not-yours 'Journal.keep(draw)'
+refused shared-by-tasks \
+  '_ = queue.Queue<Draw<Int>>.new(1).with_handle(draws => queue.put(draws, copy draw))'
 
 # A refusal holds nothing of the input, even in a debug print.
 prints "e = a sampling secret has to be random, so its bytes can't all be the same" \
