@@ -187,7 +187,7 @@ pub type Draw<Row: Copy> { secret: Secret, picks: Picks<Row>, pub readonly seen:
 // Every row that the draw was fed or took in, in order. It's only for proofs, and isn't stored.
 internal spec fn Draw.fed(self) -> [Fed<Row>] { @picks.fed }
 
-spec fn Draw.started_with(self, secret: Secret, size: Int, rate: Int) -> Bool {
+internal spec fn Draw.started_with(self, secret: Secret, size: Int, rate: Int) -> Bool {
   identical(@secret, secret) and @picks.size == size and @picks.rate == rate
 }
 

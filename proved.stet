@@ -7,6 +7,7 @@ import ./audit_sampling { Count, Draw, Field, Picked, Rate, Sample, Sampler, Sec
 import ./src/draw_laws
 import ./src/draw_rules
 import ./src/keys { is_same_key }
+import ./src/stand_ins { stands_in }
 
 pub proof fn different_keys_get_different_bytes(a: [Field], b: [Field]) {
   claim if not is_same_key(a, b) { encode(a) != encode(b) }
@@ -189,6 +190,44 @@ pub proof fn batching_and_joining_change_nothing(
 
   prove identical(batched.fed(), whole.fed())
   prove identical(shared_out.fed(), whole.fed())
+}
+
+// Puts any number of workers' shares together in both of README.md's ways: by joining their draws,
+// and by feeding their picked rows to a new draw and adding up the rows that they saw.
+pub fn feeding_the_picked_rows_is_like_joining(
+  secret: SecretBytes,
+  size: Count,
+  rate: Rate,
+  shares: [List<Row>],
+) -> (Picked<Row>, Picked<Row>) {
+  from shares, secret
+  require shares.sum(rows => rows.size) <= Int.max_value()
+  claim succeeds and identical(result.0, result.1)
+
+  shared_secret = Secret.from_bytes(secret)
+  var by_joins = Draw<Row>.new(shared_secret, size, rate)
+  var by_rows = Draw<Row>.new(shared_secret, size, rate), seen = 0
+  for rows in shares {
+    invariant by_joins.started_with(shared_secret, size, rate)
+    invariant by_rows.started_with(shared_secret, size, rate)
+    invariant seen == by_joins.seen and stands_in(by_rows.fed(), by_joins.fed(), size, rate)
+
+    worker = draw_of(secret, size, rate, rows)
+    spec few = by_rows.fed()
+    spec all = by_joins.fed()
+
+    by_joins.join(worker)
+    by_rows.feed(worker.picked().rows, row => row.key)
+    seen += worker.seen
+
+    spec fed_again = by_rows.fed()[few.size..]
+    proof stand_ins.picked_rows_stand_in(fed_again, worker.fed(), size, rate)
+    proof stand_ins.stand_ins_add_up(few, all, fed_again, worker.fed(), size, rate)
+    prove identical(by_rows.fed(), few + fed_again)
+  }
+
+  proof stand_ins.a_stand_in_has_the_same_picks(by_rows.fed(), by_joins.fed(), size, rate)
+  (by_joins.picked(), Picked { ..by_rows.picked(), seen })
 }
 
 pub proof fn raising_the_size_or_the_rate_only_adds_at_the_end(

@@ -24,7 +24,7 @@ pub proof fn picks_start_the_draw_order(ranks: [Rank], size: Int, rate: Int) {
   prove order[count..].filter(rank => is_selected(rank, rate)) == []
 }
 
-proof fn selected_keys_come_first(order: [Rank], rate: Int) {
+pub proof fn selected_keys_come_first(order: [Rank], rate: Int) {
   require is_ascending(order)
   decreases order.size
 

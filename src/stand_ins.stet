@@ -1,0 +1,188 @@
+// Why a worker's picked rows can stand in for all that it was fed. Only proofs use this.
+
+import ./draw_laws
+import ./draw_rules {
+  Fed, draw_order, is_ascending, is_selected, picked_keys, picked_rows, ranks_of, rows_with,
+}
+import ./ranks { Rank }
+
+// Whether `few` has no key that `all` lacks, and has every row of the keys that `all` picks.
+pub spec fn stands_in<Row: Copy>(few: [Fed<Row>], all: [Fed<Row>], size: Int, rate: Int) -> Bool {
+  require size >= 0
+
+  (every rank in ranks_of(few) { ranks_of(all).has(rank) })
+    and every rank in picked_keys(ranks_of(all), size, rate) {
+      identical(rows_with(few, rank), rows_with(all, rank))
+    }
+}
+
+pub proof fn a_stand_in_has_the_same_picks<Row: Copy>(
+  few: [Fed<Row>],
+  all: [Fed<Row>],
+  size: Int,
+  rate: Int,
+) {
+  require size >= 0, stands_in(few, all, size, rate)
+
+  claim picked_keys(ranks_of(few), size, rate) == picked_keys(ranks_of(all), size, rate)
+  claim identical(picked_rows(few, size, rate), picked_rows(all, size, rate))
+
+  draw_rules.fed_keys_have_rows(few)
+  draw_rules.fed_keys_have_rows(all)
+  picks_are_the_lowest(ranks_of(all), size, rate)
+  keys_that_miss_change_nothing(ranks_of(few), ranks_of(all), size, rate)
+  keys = picked_keys(ranks_of(all), size, rate)
+  flat_map_same(keys, rank => rows_with(few, rank), keys, rank => rows_with(all, rank))
+}
+
+pub proof fn stand_ins_add_up<Row: Copy>(
+  few: [Fed<Row>],
+  all: [Fed<Row>],
+  next_few: [Fed<Row>],
+  next_all: [Fed<Row>],
+  size: Int,
+  rate: Int,
+) {
+  require size >= 0, stands_in(few, all, size, rate), stands_in(next_few, next_all, size, rate)
+
+  claim stands_in(few + next_few, all + next_all, size, rate)
+
+  draw_rules.rows_with_both(few, next_few)
+  draw_rules.rows_with_both(all, next_all)
+  no_picked_row_is_lost(few, all, ranks_of(all + next_all), size, rate)
+  no_picked_row_is_lost(next_few, next_all, ranks_of(all + next_all), size, rate)
+}
+
+// Every key that the whole picks has all of one part's rows in that part's stand-in.
+proof fn no_picked_row_is_lost<Row: Copy>(
+  few: [Fed<Row>],
+  part: [Fed<Row>],
+  whole: [Rank],
+  size: Int,
+  rate: Int,
+) {
+  require size >= 0, stands_in(few, part, size, rate)
+  require every rank in ranks_of(part) { whole.has(rank) }
+
+  claim every rank in picked_keys(whole, size, rate) {
+    identical(rows_with(few, rank), rows_with(part, rank))
+  } by {
+    draw_rules.fed_keys_have_rows(few)
+    draw_rules.fed_keys_have_rows(part)
+    if ranks_of(part).has(rank) {
+      a_pick_is_picked_from_fewer(rank, ranks_of(part), whole, size, rate)
+    }
+  }
+}
+
+// Leaving other keys out can only move a key up the draw order.
+proof fn a_pick_is_picked_from_fewer(rank: Rank, few: [Rank], all: [Rank], size: Int, rate: Int) {
+  require size >= 0, every each in few { all.has(each) }
+  require few.has(rank), picked_keys(all, size, rate).has(rank)
+
+  claim picked_keys(few, size, rate).has(rank)
+
+  picks_are_the_lowest(few, size, rate)
+  picks_are_the_lowest(all, size, rate)
+  if not picked_keys(few, size, rate).has(rank) {
+    pigeonhole(picked_keys(few, size, rate) + [rank], key => key, picked_keys(all, size, rate))
+  }
+}
+
+proof fn keys_that_miss_change_nothing(few: [Rank], all: [Rank], size: Int, rate: Int) {
+  require size >= 0, every rank in few { all.has(rank) }
+  require every rank in picked_keys(all, size, rate) { few.has(rank) }
+
+  claim picked_keys(few, size, rate) == picked_keys(all, size, rate)
+
+  ours = picked_keys(few, size, rate)
+  theirs = picked_keys(all, size, rate)
+  picks_are_the_lowest(few, size, rate)
+  picks_are_the_lowest(all, size, rate)
+  prove every rank in theirs { ours.has(rank) } by {
+    a_pick_is_picked_from_fewer(rank, few, all, size, rate)
+  }
+
+  prove every rank in ours { theirs.has(rank) } by {
+    if not theirs.has(rank) { pigeonhole(theirs + [rank], key => key, ours) }
+  }
+
+  same_members_sorted(ours, theirs, (a, b) => a < b)
+}
+
+proof fn picks_are_the_lowest(ranks: [Rank], size: Int, rate: Int) {
+  require size >= 0
+
+  spec picks = picked_keys(ranks, size, rate)
+
+  claim is_ascending(picks) and every rank in picks { ranks.has(rank) }
+  claim picks.size <= size or every rank in picks { is_selected(rank, rate) }
+  claim every rank in ranks {
+    picks.has(rank)
+      or (not is_selected(rank, rate)
+        and picks.size >= size
+        and every pick in picks { pick < rank })
+  }
+
+  draw_laws.picks_start_the_draw_order(ranks, size, rate)
+  draw_laws.selected_keys_come_first(draw_order(ranks), rate)
+}
+
+// What was fed of these keys, key by key.
+spec fn fed_with<Row: Copy>(fed: [Fed<Row>], keys: [Rank]) -> [Fed<Row>] {
+  keys.flat_map(rank => fed.filter(each => each.rank == rank))
+}
+
+proof fn fed_with_keeps_rows<Row: Copy>(fed: [Fed<Row>], keys: [Rank]) {
+  require is_ascending(keys)
+  decreases keys.size
+
+  claim every each in fed_with(fed, keys) {
+    any other in fed { identical(each, other) }
+  }
+
+  claim identical(
+    fed_with(fed, keys).map(each => each.row),
+    keys.flat_map(rank => rows_with(fed, rank)),
+  )
+  claim every rank: Rank {
+    identical(
+      rows_with(fed_with(fed, keys), rank),
+      if keys.has(rank) { rows_with(fed, rank) } else { [] },
+    )
+  }
+
+  if keys.last() is some(last) {
+    others = keys[..keys.size - 1]
+    group = fed.filter(each => each.rank == last)
+    fed_with_keeps_rows(fed, others)
+    prove identical(fed_with(fed, keys), fed_with(fed, others) + group)
+    prove identical(group, rows_with(fed, last).map(row => Fed { rank: last, row })) by {
+      unfold rows_with(fed, last)
+    }
+
+    draw_rules.rows_with_more(fed_with(fed, others), last, rows_with(fed, last))
+  }
+}
+
+// `few` is a draw's picked rows, fed again with the keys that they had.
+pub proof fn picked_rows_stand_in<Row: Copy>(
+  few: [Fed<Row>],
+  all: [Fed<Row>],
+  size: Int,
+  rate: Int,
+) {
+  require size >= 0, identical(few.map(each => each.row), picked_rows(all, size, rate))
+  require every again in few {
+    every each in all {
+      again.rank == each.rank or not identical(again.row, each.row)
+    }
+  }
+
+  claim stands_in(few, all, size, rate)
+
+  keys = picked_keys(ranks_of(all), size, rate)
+  picks_are_the_lowest(ranks_of(all), size, rate)
+  fed_with_keeps_rows(all, keys)
+  prove identical(few, fed_with(all, keys))
+}
