@@ -29,10 +29,7 @@ pub proof fn a_stand_in_has_the_same_picks<Row: Copy>(
 
   draw_rules.fed_keys_have_rows(few)
   draw_rules.fed_keys_have_rows(all)
-  picks_are_the_lowest(ranks_of(all), size, rate)
   keys_that_miss_change_nothing(ranks_of(few), ranks_of(all), size, rate)
-  keys = picked_keys(ranks_of(all), size, rate)
-  flat_map_same(keys, rank => rows_with(few, rank), keys, rank => rows_with(all, rank))
 }
 
 pub proof fn stand_ins_add_up<Row: Copy>(
@@ -84,6 +81,8 @@ proof fn a_pick_is_picked_from_fewer(rank: Rank, few: [Rank], all: [Rank], size:
 
   picks_are_the_lowest(few, size, rate)
   picks_are_the_lowest(all, size, rate)
+
+  // Otherwise `all` would pick this key and a full draw of lower ones, which is too many.
   if not picked_keys(few, size, rate).has(rank) {
     pigeonhole(picked_keys(few, size, rate) + [rank], key => key, picked_keys(all, size, rate))
   }
@@ -152,15 +151,12 @@ proof fn fed_with_keeps_rows<Row: Copy>(fed: [Fed<Row>], keys: [Rank]) {
     )
   }
 
+  // The last key adds its own rows, and none to any other key.
   if keys.last() is some(last) {
     others = keys[..keys.size - 1]
     group = fed.filter(each => each.rank == last)
     fed_with_keeps_rows(fed, others)
-    prove identical(fed_with(fed, keys), fed_with(fed, others) + group)
-    prove identical(group, rows_with(fed, last).map(row => Fed { rank: last, row })) by {
-      unfold rows_with(fed, last)
-    }
-
+    prove identical(group, rows_with(fed, last).map(row => Fed { rank: last, row }))
     draw_rules.rows_with_more(fed_with(fed, others), last, rows_with(fed, last))
   }
 }
