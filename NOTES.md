@@ -18,6 +18,7 @@ None.
 12. A number picks the same rows whether it's given signed or unsigned. It's one key, with one encoding, one hash and one place in the draw order, and a draw that gets it both ways counts one key and keeps both rows.
 13. A key keeps its encoding and its picks from one version to the next, even an ID that's passed as bytes.
 14. A secret is accepted exactly when it's 16 bytes, or their 32 hex digits, and those bytes aren't all the same. No refusal prints, logs or gives back the input.
+15. Feeding each worker's picked rows, worker by worker, to a new draw with the same secret, size and rate gives the same rows, in the same order, as joining the workers' draws.
 
 ## Other rules
 - Rows that share a key are all selected or all left out, and each one is counted. The package doesn't refuse a repeated key, so the consumer has to check that keys are unique over the whole audit.

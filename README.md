@@ -91,10 +91,57 @@ fn main() {
 - **Picks are final only after the last batch,** and the last join. Until then a new key can push a picked one out.
 - **Size counts different keys.** Every row with a picked key is picked, whichever batch brought it, so repeated rows can't use up the sample. Rows with made-up keys do take up places, and only a rate keeps each real row's chance from falling.
 - **Rows come in draw order,** and those that share a key in the order fed. To extend a sample, draw the same rows again with the same secret and a larger size or rate, and carry on down the list.
-- **Give each worker its own draw,** and join each one once. A draw that's joined twice has its rows counted twice.
+- **Give each worker its own draw,** and take in its work once, as shown below. A draw that's joined twice has its rows counted twice.
 - **Use rows that own their contents,** with `Text` and not `Str`, so that each batch can be discarded. Between batches, a draw holds only its picked rows and their keys. During `feed`, it also holds that batch's encoded keys.
 
 bench/draws.stet times a million rows at several sizes and in several orders, as one batch, singly and by joins. With their reading, the slowest took about a second on one core.
+
+### Drawing with several workers
+A draw holds the secret, so only some workers can return one:
+
+| The worker | What it returns |
+|-|-|
+| Runs in `parallel.map`, `parallel.fold`, `tasks.map`, `cores.compute` or `cores.without_blocking` | Its draw, for you to `join`. |
+| Runs in `cores.map`, `cores.fold` or another process, or answers through a port or a shared queue | Its picked rows, and how many rows it saw. The compiler refuses to pass a draw that way. |
+
+Feed those rows, worker by worker, to a new draw with the same secret, size and rate. That gives the same rows in the same order as joining would, and the same `chosen` and `keys`. But the new draw has only seen picked rows, so add up the workers' `seen` yourself:
+
+```stet
+import cores
+import team/audit_sampling { Count, Draw, Field, Picked, Rate, Secret }
+
+data Order { region: Text, number: Int }
+
+fn order_key(order: Order) -> List<Field> { [:text(order.region), :int(order.number)] }
+
+// What a worker returns. To send it from another process, add `Report is Json`.
+data Report { rows: List<Order>, seen: Count }
+
+fn draw_on_cores(secret: Secret, size: Count, rate: Rate, shares: [List<Order>]) -> Picked<Order> {
+  reports = cores.map(shares, orders => {
+    var draw = Draw<Order>.new(secret, size, rate)
+    draw.feed(orders, order_key)
+    Report { rows: draw.picked().rows, seen: draw.seen }
+  })
+
+  var total = Draw<Order>.new(secret, size, rate)
+  for report in reports { total.feed(report.rows, order_key) }
+  Picked { ..total.picked(), seen: reports.sum(report => report.seen) }
+}
+
+fn main() {
+  secret_bytes = Random.bytes(16)
+  shares = List.filled_by(2, worker => {
+    List.filled_by(3000, i => Order { region: "eu", number: 3000 * worker + i })
+  })
+
+  picked = draw_on_cores(Secret.from_bytes(secret_bytes), 60, 0, shares)
+  Console.print("chose {picked.chosen} of {picked.seen}")
+}
+```
+
+- **Start every worker's draw alike,** with the same `key_of`. Unlike `join`, `feed` can't tell that a worker had another secret, size or rate, and the sample could then be wrong. A worker in another process makes its own `Secret` from the same bytes or hex.
+- **Keep the reports from the producer.** They hold no secret, but they show which rows are picked.
 
 ## Running an audit
 - **Use a new secret for each audit.** A key's fate doesn't change while the secret and the rate don't, so a producer can learn it by seeing what was checked.
@@ -161,6 +208,7 @@ For example, with the same secret, the keys `[:int(1)]` to `[:int(10)]` have the
 - After any batches and joins, a draw gives every row of the keys that "The format" says it picks, and no other. They're in draw order, and then in the order fed, and its three counts are true.
 - A draw picks exactly *size* keys, unless fewer were fed or its rate selects more. Raising the size or the rate only adds rows at the end of the list.
 - A draw picks the same keys in the same order, with the same counts, however its rows are ordered, batched or joined.
+- Feeding any number of workers' picked rows, worker by worker, to a new draw with the same secret, size and rate gives the same rows in the same order as joining their draws. It gives the same counts too, once `seen` is added up from the workers'.
 - A draw's batch succeeds exactly when `key_of` succeeds on every row, and otherwise fails with the first bad row's error. A join succeeds exactly when the secrets, sizes and rates are the same, and otherwise names the first that differs. Neither failure changes the draw.
 - The package's own code always finishes and never panics, unless memory runs out. But your call panics if its rate or size is out of range, or if it would take a draw to 2^63 rows seen. Those are checked at run time.
 
@@ -170,7 +218,7 @@ The proofs stop in two places:
 
 ## What keeps the secret
 These are checked by the compiler and by scripts, and aren't proofs.
-- The compiler refuses a program that prints, logs, compares, JSON-encodes or opens a `Secret`, or puts one in a failure or a port's call, and `trace` leaves its bytes out. Nor can a program print, log, compare, JSON-encode or open a `Draw`, whose result holds only rows and counts, and whose errors hold nothing. Nor does a refused secret's error hold anything of the input. test/misuse.sh tries each from a separate project.
+- The compiler refuses a program that prints, logs, compares, JSON-encodes or opens a `Secret`, or puts one in a failure or a port's call, and `trace` leaves its bytes out. Nor can a program print, log, compare, JSON-encode, send to a port or open a `Draw`, whose result holds only rows and counts, and whose errors hold nothing. Nor does a refused secret's error hold anything of the input. test/misuse.sh tries each from a separate project.
 - The compiler refuses any input or output in the package's own code, and any new use of the private methods that open a secret, hash with it or compare two for a join.
 - audit_sampling.stet could still unseal a secret in a new function. So test/interface.sh fails on any new `reveal`, and on any change to the seal or the public interface, until someone has judged it safe and listed it there. test/planted_leaks.sh checks that it does.
 
@@ -180,6 +228,7 @@ The bytes or the text that you made a secret from are yours to protect. So is a 
 - That the format and the hash agree with values from elsewhere: SipHash's published vectors, and a separate version in Python. Those fixed values also check that keys keep their encodings and picks from one version to the next.
 - That the share of rows selected is about the rate.
 - A draw's time, by test/million_rows.sh. Its memory was only measured by hand: a draw of 60 took half a megabyte, whether it was fed a thousand rows or three million.
+- The examples above, which test/readme.sh runs as shown. That includes the check for repeated keys, though what it relies on of `encode` is proved.
 - The wording of the errors.
 
 That nobody can predict the sample rests on SipHash and on the secret being random, and isn't proved.
