@@ -28,8 +28,23 @@ fn draw_of(secret: Secret, size: Count, numbers: [Int], feeding: Feeding) -> Dra
   draw
 }
 
+// This takes some milliseconds, but many seconds if a join's time grows with the total's picks.
+fn joins_are_quick(secret: Secret) -> Bool {
+  numbers = List.filled_by(20_000, number => number)
+  started = Clock.monotonic()
+  picked = draw_of(secret, row_count, numbers, :by_joins).picked()
+  took = Clock.monotonic() - started
+  Console.print("one total, {numbers.size} parts: {took.ms()} ms")
+  picked.chosen == numbers.size and took < 1s
+}
+
 fn main() -> u8 {
   secret = Secret.from_bytes(Random.bytes(16))
+  if not joins_are_quick(secret) {
+    Log.line("those joins were wrong, or took over a second")
+    return 1
+  }
+
   shuffled = List.filled_by(row_count, number => number)
   draw_order = draw_of(secret, row_count, shuffled, :as_one_batch).picked().rows
 

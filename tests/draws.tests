@@ -255,6 +255,13 @@ test "a draw that takes in its own copy has each row twice" {
   expect counts(draw) == Counts { seen: 20, chosen: 4, keys: 2 }
 }
 
+test "one total takes in 20,000 parts" {
+  var total = new_draw<Int>(1_000_000)
+  for number in 0..20_000 { total.join(draw_of([number], 1_000_000)) }
+  rows = total.picked().rows
+  expect rows.size == 20_000 and rows[..3] == [12_647, 13_255, 10_553] and rows.last() == 13_586
+}
+
 test "workers that each feed a draw of their own pick what one draw would" {
   starts = List.filled_by(12, i => 500 * i)
   parts = parallel.map(starts, start => {
