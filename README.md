@@ -92,6 +92,7 @@ fn main() {
 - **Size counts different keys.** Every row with a picked key is picked, whichever batch brought it, so repeated rows can't use up the sample. Rows with made-up keys do take up places, and only a rate keeps each real row's chance from falling.
 - **Rows come in draw order,** and those that share a key in the order fed. To extend a sample, draw the same rows again with the same secret and a larger size or rate, and carry on down the list.
 - **Give each worker its own draw,** and take in its work once, as shown below. A draw that's joined twice has its rows counted twice.
+- **Keep one total that takes in the parts,** by `total.join(part)`. A join's time grows with the picked rows of the draw that's taken in, which it copies, and hardly at all with the total's. With a size of a million, one total took in 20,000 parts of a row each in under 10 ms. When each part took in the total and became the next one, that took 22 seconds.
 - **Use rows that own their contents,** with `Text` and not `Str`, so that each batch can be discarded. Between batches, a draw holds only its picked rows and their keys. During `feed`, it also holds that batch's encoded keys.
 
 bench/draws.stet times a million rows at several sizes and in several orders, as one batch, singly and by joins. With their reading, the slowest took about a second on one core.
