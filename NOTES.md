@@ -28,5 +28,5 @@ None.
 - A secret in hex may be in either case, and spaces, tabs, form feeds and line ends around it are ignored.
 - The package doesn't exchange or rotate secrets. The producer learns the sample only once its rows are final.
 - A join gives the same result as feeding the other draw's batches next. It's refused if the secrets, sizes or rates differ, and its error names the first of those that does. Secrets made separately from the same bytes are the same.
-- Between batches, a draw's memory grows with its current picks, and not with the rows seen or the size asked for. A million rows take a few seconds at most, at any size, in any order, even fed singly. A join's time grows with the picked rows of the draw that's taken in, so for joins that holds only if one total takes in the parts.
+- Between batches, a draw's memory grows with its current picks, and not with the rows seen or the size asked for. As native code, a million rows take a few seconds at most, at any size, in any order, even fed singly. A join's time grows with the picked rows of the draw that's taken in, so for joins that holds only if one total takes in the parts.
 - A draw counts up to 2^63 - 1 rows. A batch or a join that would pass that panics, so that no count is ever wrong.

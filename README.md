@@ -34,7 +34,7 @@ The demo reads its secret from the environment, as a real program would:
     stet build demo/main.stet -o tmp/demo
     AUDIT_SECRET=$(od -An -N16 -tx1 /dev/urandom | tr -d ' ') tmp/demo
 
-bench/main.stet times a million rows. With three fields in a key, that took about 55 ms on one core, most of it in the hash.
+bench/main.stet times a million rows. With three fields in a key, that took about 55 ms on one core as native code, most of it in the hash.
 
 ## Unsigned IDs
 `:uint` takes any `u64`, straight from the row, anywhere in a key:
@@ -95,7 +95,9 @@ fn main() {
 - **Keep one total that takes in the parts,** by `total.join(part)`. A join's time grows with the picked rows of the draw that's taken in, which it copies, and hardly at all with the total's. With a size of a million, one total took in 20,000 parts of a row each in under 10 ms. When each part took in the total and became the next one, that took 22 seconds.
 - **Use rows that own their contents,** with `Text` and not `Str`, so that each batch can be discarded. Between batches, a draw holds only its picked rows and their keys. During `feed`, it also holds that batch's encoded keys.
 
-bench/draws.stet times a million rows at several sizes and in several orders, as one batch, singly and by joins. With their reading, the slowest took about a second on one core.
+bench/draws.stet times a million rows at several sizes and in several orders, as one batch, singly and by joins. With their reading, the slowest took about a second on one core, as native code.
+
+Expect a script, which `stet build --js` makes, to take ten times as long or more. Under node, a million rows took 1 to 3 seconds at size 60, and 5 to 15 seconds at sizes of 500,000 and more. Larger batches hardly help, so build a large draw as native code.
 
 ### Drawing with several workers
 A draw holds the secret, so only some workers can return one:
@@ -228,7 +230,7 @@ The bytes or the text that you made a secret from are yours to protect. So is a 
 ## What's only tested
 - That the format and the hash agree with values from elsewhere: SipHash's published vectors, and a separate version in Python. Those fixed values also check that keys keep their encodings and picks from one version to the next.
 - That the share of rows selected is about the rate.
-- A draw's time, by test/million_rows.sh. Its memory was only measured by hand: a draw of 60 took half a megabyte, whether it was fed a thousand rows or three million.
+- A draw's time as native code, by test/million_rows.sh. A script's time was only measured by hand, and so was memory: a draw of 60 took half a megabyte, whether it was fed a thousand rows or three million.
 - The examples above, which test/readme.sh runs as shown. That includes the check for repeated keys, though what it relies on of `encode` is proved.
 - The wording of the errors.
 
