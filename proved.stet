@@ -3,7 +3,9 @@
 must be proved
 
 import siphash
-import ./audit_sampling { Count, Draw, Field, Picked, Rate, Sample, Sampler, Secret, encode }
+import ./audit_sampling {
+  Count, Draw, Field, InvalidSecret, Mismatch, Picked, Rate, Sample, Sampler, Secret, encode,
+}
 import ./src/draw_laws
 import ./src/draw_rules
 import ./src/keys { is_same_key }
@@ -199,7 +201,7 @@ pub fn feeding_the_picked_rows_is_like_joining(
   size: Count,
   rate: Rate,
   shares: [List<Row>],
-) -> (Picked<Row>, Picked<Row>) {
+) -> (Picked<Row>, Picked<Row>) fails InvalidSecret | Mismatch {
   from shares, secret
   require shares.sum(rows => rows.size) <= Int.max_value()
   claim succeeds and identical(result.0, result.1)
