@@ -23,7 +23,7 @@ fn main() {
 
 | Call | What it does |
 |-|-|
-| `Secret.from_bytes(bytes)`, `Secret.from_hex(text)` | Makes a secret from 16 bytes, or their 32 hex digits, and otherwise fails with the `InvalidSecret` `:wrong_size` or `:not_hex`. If all 16 bytes are the same, as in a buffer that was never filled, it fails with `:all_bytes_same`. They have to be random, and that's all it checks: a password or a counting pattern still gets through. |
+| `Secret.from_bytes(bytes)`, `Secret.from_hex(text)` | Makes a secret from 16 bytes, or their 32 hex digits, and otherwise fails with the `InvalidSecret` `:wrong_size` or `:not_hex`. If all 16 bytes are the same, as in a buffer that was never filled, it fails with `:all_bytes_same`. They have to be random, but it checks no more than that one rule, so a password or a counting pattern still gets through. |
 | `Sampler.new(secret, rate)` | The rate is in parts per million, and one outside 0 to 1,000,000 panics. `Rate.of(n)` checks one that comes from outside. |
 | `sampler.selects(key)` | Says whether one row is in the sample. A key is a list of `:int(n)`, `:uint(n)`, `:text(s)` and `:bytes(b)`. |
 | `sampler.sample(rows, key_of)` | Returns the selected `rows` in their order, and the counts `seen` and `chosen`. |
@@ -203,7 +203,7 @@ For example, with the same secret, the keys `[:int(1)]` to `[:int(10)]` have the
 ## What's proved
 - Two different keys never encode to the same bytes. Two keys are the same if they have the same fields in the same order, where `:int(7)` and `:uint(7)` count as the same field.
 - A number has one encoding and picks the same rows, whether it's given signed or unsigned: in a single check, a batch and a draw. A draw that gets it both ways counts one key, and never parts its rows.
-- A secret is accepted exactly when it's 16 bytes, or their 32 hex digits, and those bytes aren't all the same. ASCII whitespace around the digits is ignored. It holds exactly those bytes, and the rules below hold for every secret that's accepted.
+- A secret is accepted exactly when it's 16 bytes, or their 32 hex digits, and those bytes aren't all the same. ASCII whitespace around the digits is ignored. The secret holds exactly those bytes, and the rules below hold for every secret that's accepted.
 - Any other input is refused: first if it isn't hex, then for its size, and then because its bytes are all the same.
 - A row is selected exactly when "The format" says: by the SipHash-2-4 of its whole encoded key under that secret, and the rate's threshold.
 - A rate of zero selects nothing, a rate of a million selects everything, and raising the rate never unselects a row. Each holds for a single check and for a batch.
