@@ -1,5 +1,9 @@
 import codec
 import siphash
+import ./test/helpers {
+  BadLine, Order, SecretBytes, eu_orders, negative_twin, order_key, order_line_key, positive_twin,
+  sample_bytes, sample_hex, sample_secret, two_to_the_63,
+}
 
 fn encoded_hex(key: [Field]) -> Text { codec.hex(encode(key)) }
 
@@ -14,8 +18,6 @@ test "the format, worked by hand" {
   expect encoded_hex([:bytes([0, 255])]) == "030200ff"
   expect encoded_hex([:int(7), :text("eu"), :bytes([9])]) == "01000000000000000702026575030109"
 }
-
-const two_to_the_63: u64 = 0x8000_0000_0000_0000
 
 test "the format of an unsigned number, worked by hand" {
   expect encoded_hex([:uint(0)]) == "010000000000000000"
@@ -47,12 +49,9 @@ test "an unsigned number encodes as the same signed one, and unlike its bits or 
   expect encode([:uint(id)]) != encode([:bytes(id.be_bytes())])
 }
 
-// The key of the test vectors that SipHash's authors published.
-const sample_hex = "000102030405060708090a0b0c0d0e0f"
-
 test "the hash is SipHash-2-4, however the secret was written" {
   secret = match each(0..3) {
-    0 => Secret.from_bytes(List.filled_by(16, i => u8(i)))
+    0 => Secret.from_bytes(sample_bytes)
     1 => Secret.from_hex(sample_hex)
     else => Secret.from_hex(" {sample_hex.upper_ascii()}\r\n")
   }
@@ -60,8 +59,6 @@ test "the hash is SipHash-2-4, however the secret was written" {
   expect secret.hash([]) == 0x726f_db47_dd0e_0e31
   expect secret.hash(List.filled_by(15, i => u8(i))) == 0xa129_ca61_49be_45e5
 }
-
-type SecretBytes = [u8; 16] where it != [it[0]; 16]
 
 test "a secret holds the bytes that it was given" (bytes: SecretBytes) {
   hex = codec.hex(bytes)
@@ -119,7 +116,7 @@ expect "{InvalidSecret.not_hex}" == "a sampling secret has to be written as pair
 expect "{InvalidSecret.all_bytes_same}"
   == "a sampling secret has to be random, so its bytes can't all be the same"
 
-fn sampler_at(rate: Rate) -> Sampler { Sampler.new(Secret.from_hex(sample_hex), rate) }
+fn sampler_at(rate: Rate) -> Sampler { Sampler.new(sample_secret(), rate) }
 
 fn is_first_selected_at(key: [Field], rate: Rate) -> Bool {
   sampler_at(rate).selects(key) and not sampler_at(rate - 1).selects(key)
@@ -171,7 +168,7 @@ test "the share of consecutive ids that's selected is about the rate" {
 }
 
 test "a guess that's wrong in one byte of the secret predicts no better than chance" {
-  var guess = List.filled_by(16, i => u8(i))
+  var guess = sample_bytes
   guess[each(0..16)] ^= 1
   real = sampler_at(500_000)
   guessed = Sampler.new(Secret.from_bytes(guess), 500_000)
@@ -192,15 +189,12 @@ test "keys that differ only after a long shared start don't share a fate" {
   expect is_plausible(chosen, 256, 0.5)
 }
 
-data Order { id: Int, region: Text }
+fn number_first_key(order: Order) -> List<Field> { [:int(order.number), :text(order.region)] }
 
-fn order_key(order: Order) -> List<Field> { [:int(order.id), :text(order.region)] }
-
-// These ids came from the Python implementation too.
+// These numbers came from the Python implementation too.
 test "a batch gives its selected rows and both counts" {
-  orders = List.filled_by(100, id => Order { id, region: "eu" })
-  sample = sampler_at(100_000).sample(orders, order_key)
-  expect sample.rows == [1, 2, 15, 77, 85].map(id => Order { id, region: "eu" })
+  sample = sampler_at(100_000).sample(eu_orders(0, 100), number_first_key)
+  expect sample.rows == [1, 2, 15, 77, 85].map(number => Order { region: "eu", number })
   expect sample.seen == 100 and sample.chosen == 5
 }
 
@@ -210,9 +204,9 @@ test "an empty batch gives an empty sample" {
 }
 
 test "rows that share a key share its fate, and each is counted" {
-  orders = [1, 3, 1, 3].map(id => Order { id, region: "eu" })
-  sample = sampler_at(100_000).sample(orders, order_key)
-  expect sample.rows.map(order => order.id) == [1, 1]
+  orders = [1, 3, 1, 3].map(number => Order { region: "eu", number })
+  sample = sampler_at(100_000).sample(orders, number_first_key)
+  expect sample.rows.map(order => order.number) == [1, 1]
   expect sample.seen == 4 and sample.chosen == 2
 }
 
@@ -282,17 +276,10 @@ test "a batch of IDs that are passed as bytes picks the rows that single checks 
   expect is_plausible(sample.chosen, 100, 0.5)
 }
 
-type BadLine { line: Text }
-
-fn line_key(line: Str) -> List<Field> {
-  (id, region) = line.cut(',')
-  [:int(id.to_int() else fail BadLine { line }), :text(region else fail BadLine { line })]
-}
-
 test "a row whose key can't be read fails the batch" {
   sampler = sampler_at(100_000)
-  expect sampler.sample("1,eu\n3,eu".lines(), line_key).rows == ["1,eu"]
-  expect sampler.sample("1,eu\nthree,eu".lines(), line_key) fails BadLine { line: "three,eu" }
+  expect sampler.sample("1,eu\n3,eu".lines(), order_line_key).rows == ["1,eu"]
+  expect sampler.sample("1,eu\nthree,eu".lines(), order_line_key) fails BadLine { line: "three,eu" }
 }
 
 test "the first bad row fails the batch, wherever it is and whatever the rate" {
@@ -300,10 +287,10 @@ test "the first bad row fails the batch, wherever it is and whatever the rate" {
   var lines = List.filled_by(5, id => "{id},eu")
   at = each(0..5)
   lines[at] = "{at}"
-  expect sampler.sample(lines, line => line_key(line)) fails BadLine { line: "{at}" }
+  expect sampler.sample(lines, line => order_line_key(line)) fails BadLine { line: "{at}" }
 
   lines.push("five,eu")
-  expect sampler.sample(lines, line => line_key(line)) fails BadLine { line: "{at}" }
+  expect sampler.sample(lines, line => order_line_key(line)) fails BadLine { line: "{at}" }
 }
 
 // A plain version, written from README.md's format. It calls nothing of the package's.
@@ -356,7 +343,7 @@ test "a key with a huge field, or very many fields, agrees with the plain versio
   keys: List<List<Field>> = [[:bytes(huge), :int(1)], List.filled_by(10_000, i => Field.int(i)), []]
   for key in keys { expect encode(key) == plain_encoding(key) }
 
-  secret = Secret.from_hex(sample_hex).opened()
+  secret = sample_bytes
   sample = Sampler.new(Secret.from_bytes(secret), 500_000).sample(keys, key => key)
   expect sample.rows == keys.filter(key => plain_selects(secret, key, 500_000))
 }
@@ -369,12 +356,12 @@ test "a batch whose keys may be unreadable agrees with the plain version" (
   lines = ids.map(id => if id is some(n) { "{n},eu" } else { "?,eu" })
   sampler = Sampler.new(Secret.from_bytes(secret), rate)
   if ids.has(none) {
-    expect sampler.sample(lines, line => line_key(line)) fails BadLine { line: "?,eu" }
+    expect sampler.sample(lines, line => order_line_key(line)) fails BadLine { line: "?,eu" }
   }
 
   readable = lines.filter(line => line != "?,eu")
-  sample = sampler.sample(readable, line => line_key(line))
-  expect sample.rows == readable.filter(line => plain_selects(secret, line_key(line), rate))
+  sample = sampler.sample(readable, line => order_line_key(line))
+  expect sample.rows == readable.filter(line => plain_selects(secret, order_line_key(line), rate))
   expect sample.seen == readable.size and sample.chosen == sample.rows.size
 }
 
@@ -390,9 +377,9 @@ fn item_key(item: Item) -> List<Field> {
     0 => []
     1 => [:text("")]
     2 => [:int(3), :bytes([0])]
-    12 => [:int(8983453794432468890)]
-    13 => [:int(-7026401747442442926)]
-    14 => [:uint(u64.wrap(-7026401747442442926))]
+    12 => [:int(positive_twin)]
+    13 => [:int(negative_twin)]
+    14 => [:uint(u64.wrap(negative_twin))]
     0..12 if item.serial % 2 == 1 => [:uint(u64(item.id))]
     0..12 => [:int(item.id)]
     else => fail BadLine { line: "{item.serial}" }
@@ -431,7 +418,7 @@ test "a draw agrees with the plain version after every step" (
   any_rate: Rate?,
   steps: List<Step>,
 ) {
-  bytes = any_secret else Secret.from_hex(sample_hex).opened()
+  bytes = any_secret else sample_bytes
   rate = any_rate else 0
   secret = Secret.from_bytes(bytes)
   var draw = Draw<Item>.new(secret, size, rate), fed = List<Item>()
@@ -464,7 +451,7 @@ test "a draw agrees with the plain version after every step" (
 
 test "a draw of thousands of keys, in four parts, agrees with the plain order" {
   (size, rate) = each((1, 0), (700, 0), (700, 300_000), (700, 400_000), (5000, 0))
-  secret = Secret.from_hex(sample_hex).opened()
+  secret = sample_bytes
   ids = List.filled_by(6000, i => i * 7 % 2000)
 
   var draw = Draw<Int>.new(Secret.from_bytes(secret), size, rate)

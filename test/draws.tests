@@ -3,14 +3,14 @@ import audit_sampling { Count, Draw, Field, Mismatch, Picked, Rate, Sampler, Sec
 import parallel
 import sim
 import tasks
-
-const sample_hex = "000102030405060708090a0b0c0d0e0f"
-
-fn new_draw<Row: Copy>(size: Count, rate: Rate = 0) -> Draw<Row> {
-  Draw.new(Secret.from_hex(sample_hex), size, rate)
+import ./helpers {
+  BadLine, Order, eu_orders, negative_twin, number_key, number_line_key, one_to_ten, order_key,
+  positive_twin, sample_bytes, sample_hex, sample_secret,
 }
 
-fn number_key(number: Int) -> List<Field> { [:int(number)] }
+fn new_draw<Row: Copy>(size: Count, rate: Rate = 0) -> Draw<Row> {
+  Draw.new(sample_secret(), size, rate)
+}
 
 fn draw_of(numbers: [Int], size: Count, rate: Rate = 0) -> Draw<Int> {
   var draw = new_draw<Int>(size, rate)
@@ -25,7 +25,6 @@ fn counts<Row: Copy>(draw: Draw<Row>) -> Counts {
   Counts { seen, chosen, keys }
 }
 
-const one_to_ten: List<Int> = [1, 2, 3, 4, 5, 6, 7, 8, 9, 10]
 const draw_order: List<Int> = [10, 2, 7, 3, 4, 8, 6, 1, 5, 9]
 
 test "a draw picks the first keys in the draw order, or all if there are fewer" {
@@ -94,44 +93,28 @@ test "half of the rows can escape a draw under one key, and its counts don't sho
   expect counts(draw) == Counts { seen: 12_000, chosen: 60, keys: 60 }
 }
 
-type BadLine { line: Text }
-
-fn line_key(line: Str) -> List<Field> { [:int(line.to_int() else fail BadLine { line })] }
-
 test "a batch fails with its first bad row's error, and leaves the draw as it was" {
   var draw = new_draw<Str>(3)
-  draw.feed(["1", "2", "3", "4", "5"], line_key)
-  expect draw.feed(["10", "x", "7", "y"], line_key) fails BadLine { line: "x" }
+  draw.feed(["1", "2", "3", "4", "5"], number_line_key)
+  expect draw.feed(["10", "x", "7", "y"], number_line_key) fails BadLine { line: "x" }
   expect draw.picked().rows == ["2", "3", "4"]
   expect counts(draw) == Counts { seen: 5, chosen: 3, keys: 3 }
 
-  draw.feed(["10", "7"], line_key)
+  draw.feed(["10", "7"], number_line_key)
   expect draw.picked().rows == ["10", "2", "7"] and draw.picked().seen == 7
 }
 
 test "a bad row fails its batch even if the draw picks nothing" {
   var draw = new_draw<Str>(0)
-  expect draw.feed(["1", "x"], line_key) fails BadLine { line: "x" }
+  expect draw.feed(["1", "x"], number_line_key) fails BadLine { line: "x" }
   expect draw.picked().seen == 0
 }
-
-// Both have the hash 0x9c04e0ffce176a81, and the positive one has the lower encoding.
-const positive_twin = 8983453794432468890
-const negative_twin = -7026401747442442926
 
 test "different keys with equal hashes go by their encoded bytes" {
   twins = each([positive_twin, negative_twin], [negative_twin, positive_twin])
   expect draw_of(twins, 1).picked().rows == [positive_twin]
   expect draw_of(twins, 2).picked().rows == [positive_twin, negative_twin]
   expect draw_of(twins, 2).picked().keys == 2
-}
-
-data Order { region: Text, number: Int }
-
-fn order_key(order: Order) -> List<Field> { [:text(order.region), :int(order.number)] }
-
-fn eu_orders(start: Int, count: Size) -> List<Order> {
-  List.filled_by(count, i => Order { region: "eu", number: start + i })
 }
 
 // Each batch is dropped before the next is made.
@@ -146,7 +129,7 @@ test "60 items, or 1% but never fewer than 60, of 6,000 rows" {
   expect sixty.size == 60 and sixty[..3] == [5010, 1106, 4900] and sixty.last() == 5628
 
   one_percent = drawn_from_6000(60, 10_000)
-  selected = Sampler.new(Secret.from_hex(sample_hex), 10_000).sample(eu_orders(0, 6000), order_key)
+  selected = Sampler.new(sample_secret(), 10_000).sample(eu_orders(0, 6000), order_key)
   expect one_percent.size == 66 and one_percent.last() == 3092
   expect one_percent.sorted() == selected.rows.map(order => order.number)
 
@@ -162,7 +145,7 @@ fn labeled_draw(secret: Secret, size: Count, rate: Rate, rows: [Labeled]) -> Dra
 
 fn joined_draw() -> Draw<Labeled> {
   from_hex = Secret.from_hex(sample_hex)
-  from_bytes = Secret.from_bytes(List.filled_by(16, i => u8(i)))
+  from_bytes = Secret.from_bytes(sample_bytes)
   var first = labeled_draw(from_hex, 3, 0, [(2, "a"), (3, "b"), (4, "c")])
   first.join(labeled_draw(from_bytes, 3, 0, [(7, "d"), (2, "e"), (10, "f"), (8, "g")]))
   first
