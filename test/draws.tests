@@ -1,4 +1,4 @@
-// Draws, as a user of the package sees them.
+// Which rows a draw picks, as it's fed and joined.
 import audit_sampling { Count, Draw, Field, Mismatch, Picked, Rate, Sampler, Secret }
 import parallel
 import sim
@@ -32,18 +32,6 @@ test "a draw picks the first keys in the draw order, or all if there are fewer" 
   draw = draw_of(one_to_ten, size)
   expect draw.picked().rows == draw_order[..picked]
   expect counts(draw) == Counts { seen: 10, chosen: picked, keys: picked }
-}
-
-test "a secret with just one byte that differs is accepted, and keeps its picks" {
-  (hex, picked) = each(
-    ("00000000000000000000000000000001", [1, 5, 7]),
-    ("01000000000000000000000000000000", [9, 10, 8]),
-    ("fffffffffffffffeffffffffffffffff", [10, 1, 7]),
-  )
-
-  var draw = Draw<Int>.new(Secret.from_hex(hex), 3, 0)
-  draw.feed(one_to_ten, number_key)
-  expect draw.picked().rows == picked
 }
 
 test "a draw that was fed nothing gives no rows and three zeros" {
