@@ -58,18 +58,19 @@ test "a draw also picks every key that its rate selects" {
   expect draw_of(one_to_ten, 0, 1_000_000).picked().rows == draw_order
 }
 
-type Labeled = (Int, Text)
+// A key, and a label that tells the row from others with that key.
+type Labeled = (List<Field>, Str)
 
-fn labeled_key(row: Labeled) -> List<Field> { [:int(row.0)] }
+fn labeled_key(row: Labeled) -> List<Field> { row.0 }
 fn labels(draw: Draw<Labeled>) -> Text { draw.picked().rows.map(row => row.1).join(" ") }
 
 test "size counts different keys, and every row with a picked key is picked" {
   var draw = new_draw<Labeled>(2)
-  draw.feed([(2, "a"), (7, "b"), (2, "c"), (3, "d")], labeled_key)
+  draw.feed([([:int(2)], "a"), ([:int(7)], "b"), ([:int(2)], "c"), ([:int(3)], "d")], labeled_key)
   expect labels(draw) == "a c b"
   expect counts(draw) == Counts { seen: 4, chosen: 3, keys: 2 }
 
-  draw.feed([(7, "e"), (10, "f"), (2, "g")], labeled_key)
+  draw.feed([([:int(7)], "e"), ([:int(10)], "f"), ([:int(2)], "g")], labeled_key)
   expect labels(draw) == "f a c g"
   expect counts(draw) == Counts { seen: 7, chosen: 4, keys: 2 }
 }
@@ -126,6 +127,8 @@ test "60 items, or 1% but never fewer than 60, of 6,000 rows" {
 }
 
 fn labeled_draw(secret: Secret, size: Count, rate: Rate, rows: [Labeled]) -> Draw<Labeled> {
+  from rows
+
   var draw = Draw<Labeled>.new(secret, size, rate)
   draw.feed(rows, labeled_key)
   draw
@@ -134,8 +137,13 @@ fn labeled_draw(secret: Secret, size: Count, rate: Rate, rows: [Labeled]) -> Dra
 fn joined_draw() -> Draw<Labeled> {
   from_hex = Secret.from_hex(sample_hex)
   from_bytes = Secret.from_bytes(sample_bytes)
-  var first = labeled_draw(from_hex, 3, 0, [(2, "a"), (3, "b"), (4, "c")])
-  first.join(labeled_draw(from_bytes, 3, 0, [(7, "d"), (2, "e"), (10, "f"), (8, "g")]))
+  var first = labeled_draw(from_hex, 3, 0, [([:int(2)], "a"), ([:int(3)], "b"), ([:int(4)], "c")])
+  first.join(labeled_draw(from_bytes, 3, 0, [
+    ([:int(7)], "d"),
+    ([:int(2)], "e"),
+    ([:int(10)], "f"),
+    ([:int(8)], "g"),
+  ]))
   first
 }
 
@@ -154,7 +162,7 @@ test "a join is refused for the first thing that differs, and changes nothing" {
   )
 
   var draw = joined_draw()
-  other = labeled_draw(Secret.from_hex(hex), size, rate, [(10, "h")])
+  other = labeled_draw(Secret.from_hex(hex), size, rate, [([:int(10)], "h")])
   expect draw.join(other) fails error and error == mismatch
   expect labels(draw) == "f a e d"
   expect counts(draw) == Counts { seen: 7, chosen: 4, keys: 3 }
@@ -171,51 +179,36 @@ test "a draw puts a number in the same place, signed or unsigned" {
   expect counts(draw) == Counts { seen: 10, chosen: 10, keys: 10 }
 }
 
-type Id = signed(Int) | unsigned(u64)
-type Mixed = (Id, Text)
-
-fn mixed_key(row: Mixed) -> List<Field> {
-  match row.0 {
-    :signed(n) => [:int(n)]
-    :unsigned(n) => [:uint(n)]
-  }
-}
-
-fn mixed_labels(draw: Draw<Mixed>) -> Text { draw.picked().rows.map(row => row.1).join(" ") }
-
 test "a number that comes signed and unsigned is one key, in a batch, a later one or a join" {
-  var draw = new_draw<Mixed>(2)
-  draw.feed(
-    [(:signed(2), "a"), (:unsigned(7), "b"), (:unsigned(2), "c"), (:signed(3), "d")],
-    mixed_key,
-  )
-  expect mixed_labels(draw) == "a c b"
+  var draw = new_draw<Labeled>(2)
+  draw.feed([([:int(2)], "a"), ([:uint(7)], "b"), ([:uint(2)], "c"), ([:int(3)], "d")], labeled_key)
+  expect labels(draw) == "a c b"
   expect counts(draw) == Counts { seen: 4, chosen: 3, keys: 2 }
 
-  more: List<Mixed> = [(:signed(7), "e"), (:unsigned(10), "f"), (:signed(2), "g")]
-  var second = new_draw<Mixed>(2)
-  second.feed(more, mixed_key)
+  more: List<Labeled> = [([:int(7)], "e"), ([:uint(10)], "f"), ([:int(2)], "g")]
+  var second = new_draw<Labeled>(2)
+  second.feed(more, labeled_key)
 
   by_join = each(true, false)
-  if by_join { draw.join(second) } else { draw.feed(more, mixed_key) }
-  expect mixed_labels(draw) == "f a c g"
+  if by_join { draw.join(second) } else { draw.feed(more, labeled_key) }
+  expect labels(draw) == "f a c g"
   expect counts(draw) == Counts { seen: 7, chosen: 4, keys: 2 }
 }
 
 // This order came from a separate implementation, in Python.
 test "a large unsigned ID isn't the negative number with the same bits" {
-  rows: List<Mixed> = [
-    (:signed(Int.min_value()), "-2^63"),
-    (:signed(-1), "-1"),
-    (:signed(Int.max_value()), "2^63-1"),
-    (:unsigned(0x7fff_ffff_ffff_ffff), "2^63-1"),
-    (:unsigned(0x8000_0000_0000_0000), "2^63"),
-    (:unsigned(u64.max_value()), "2^64-1"),
+  rows: List<Labeled> = [
+    ([:int(Int.min_value())], "-2^63"),
+    ([:int(-1)], "-1"),
+    ([:int(Int.max_value())], "2^63-1"),
+    ([:uint(0x7fff_ffff_ffff_ffff)], "2^63-1"),
+    ([:uint(0x8000_0000_0000_0000)], "2^63"),
+    ([:uint(u64.max_value())], "2^64-1"),
   ]
 
-  var draw = new_draw<Mixed>(6)
-  draw.feed(rows, mixed_key)
-  expect mixed_labels(draw) == "2^63-1 2^63-1 2^63 2^64-1 -1 -2^63"
+  var draw = new_draw<Labeled>(6)
+  draw.feed(rows, labeled_key)
+  expect labels(draw) == "2^63-1 2^63-1 2^63 2^64-1 -1 -2^63"
   expect counts(draw) == Counts { seen: 6, chosen: 6, keys: 5 }
 }
 
