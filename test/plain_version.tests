@@ -76,39 +76,47 @@ test "a batch whose keys may be unreadable agrees with the plain version" (
   expect sample.seen == readable.size and sample.chosen == sample.rows.size
 }
 
-// A plain draw, written from README.md. It keeps every row, and sorts them when it's read.
+type SmallNumber = Int where 3 <= it <= 11
 
-data Item { id: Int, serial: Int }
+// Fifteen different keys, which are few enough that they often repeat.
+type KeyName =
+  | no_fields
+  | empty_text
+  | two_fields
+  | small_number(SmallNumber)
+  | positive_twin
+  | negative_twin
+  | bits_of_negative_twin
 
-// Small ids repeat, 12 and 13 have equal hashes under the sample secret, and 13 and 14 equal bits.
-type Id = Int where 0 <= it < 15
+// An item whose key has no name can't be read.
+data Item { key_name: KeyName?, serial: Int }
 
 fn item_key(item: Item) -> List<Field> {
-  match item.id {
-    0 => []
-    1 => [:text("")]
-    2 => [:int(3), :bytes([0])]
-    12 => [:int(positive_twin)]
-    13 => [:int(negative_twin)]
-    14 => [:uint(u64.wrap(negative_twin))]
-    0..12 if item.serial % 2 == 1 => [:uint(u64(item.id))]
-    0..12 => [:int(item.id)]
-    else => fail BadLine { line: "{item.serial}" }
+  key_name = item.key_name else fail BadLine { line: "{item.serial}" }
+  match key_name {
+    :no_fields => []
+    :empty_text => [:text("")]
+    :two_fields => [:int(3), :bytes([0])]
+    :small_number(n) => if item.serial % 2 == 1 { [:uint(u64(n))] } else { [:int(n)] }
+    :positive_twin => [:int(positive_twin)]
+    :negative_twin => [:int(negative_twin)]
+    :bits_of_negative_twin => [:uint(u64.wrap(negative_twin))]
   }
 }
 
+// A plain draw keeps every row, and sorts them when it's read.
 fn plain_draw(secret: [u8; 16], size: Int, rate: Int, fed: [Item]) -> Picked<Item> {
-  var ids = fed.map(item => item.id).sorted()
-  ids.dedup()
-  ids.sort_by(id => {
-    encoded = plain_encoding(item_key(Item { id, serial: 0 }))
+  var key_names = List<KeyName?>()
+  for item in fed { _ = key_names.push_unique(item.key_name) }
+  key_names.sort_by(key_name => {
+    encoded = plain_encoding(item_key(Item { key_name, serial: 0 }))
     (siphash.siphash(secret, encoded), encoded)
   })
 
   var rows = List<Item>(), picked = 0
-  for at, id in ids {
-    if at < size or plain_selects(secret, item_key(Item { id, serial: 0 }), rate) {
-      rows += fed.filter(item => item.id == id)
+  for at, key_name in key_names {
+    if at < size or plain_selects(secret, item_key(Item { key_name, serial: 0 }), rate) {
+      rows += fed.filter(item => item.key_name == key_name)
       picked += 1
     }
   }
@@ -117,15 +125,20 @@ fn plain_draw(secret: [u8; 16], size: Int, rate: Int, fed: [Item]) -> Picked<Ite
 }
 
 // A worker's batches go to a second draw, which the first takes in at `join`.
-type Step = feed(List<Id>) | feed_worker(List<Id>) | feed_spoiled(List<Id>) | join
+type Step = feed(List<KeyName>) | feed_worker(List<KeyName>) | feed_spoiled(List<KeyName>) | join
 
-fn items_of(ids: [Id], step_number: Int) -> List<Item> {
-  List.filled_by(ids.size, at => Item { id: ids[at], serial: 1000 * step_number + at })
+fn items_of(key_names: [KeyName], step_number: Int) -> List<Item> {
+  List.filled_by(key_names.size, at => Item {
+    key_name: key_names[at],
+    serial: 1000 * step_number + at,
+  })
 }
+
+type SmallSize = Int where 0 <= it < 15
 
 test "a draw agrees with the plain version after every step" (
   any_secret: SecretBytes?,
-  size: Id,
+  size: SmallSize,
   any_rate: Rate?,
   steps: List<Step>,
 ) {
@@ -137,16 +150,17 @@ test "a draw agrees with the plain version after every step" (
 
   for number, step in steps {
     match step {
-      :feed(ids) => {
-        draw.feed(items_of(ids, number), item_key)
-        fed += items_of(ids, number)
+      :feed(key_names) => {
+        draw.feed(items_of(key_names, number), item_key)
+        fed += items_of(key_names, number)
       }
-      :feed_worker(ids) => {
-        worker.feed(items_of(ids, number), item_key)
-        worker_fed += items_of(ids, number)
+      :feed_worker(key_names) => {
+        worker.feed(items_of(key_names, number), item_key)
+        worker_fed += items_of(key_names, number)
       }
-      :feed_spoiled(ids) => {
-        batch = items_of(ids, number) + [Item { id: -1, serial: 1 }, Item { id: -1, serial: 2 }]
+      :feed_spoiled(key_names) => {
+        unreadable = [1, 2].map(serial => Item { key_name: none, serial })
+        batch = items_of(key_names, number) + unreadable
         expect draw.feed(batch, item_key) fails BadLine { line: "1" }
       }
       :join => {
