@@ -3,6 +3,12 @@
 import codec
 import ./test/helpers { SecretBytes, number_key, one_to_ten, sample_bytes, sample_hex }
 
+fn first_three_picks(secret: Secret) -> List<Int> {
+  var draw = Draw<Int>.new(secret, 3, 0)
+  draw.feed(one_to_ten, number_key)
+  draw.picked().rows
+}
+
 test "the hash is SipHash-2-4, however the secret was written" {
   secret = match each(0..3) {
     0 => Secret.from_bytes(sample_bytes)
@@ -30,6 +36,19 @@ test "a secret of the wrong size is refused" {
 test "a secret that isn't hex is refused" {
   text = each(sample_hex[1..], "0x{sample_hex[2..]}", "sixteen letters!", "00 {sample_hex[2..]}")
   expect Secret.from_hex(text) fails :not_hex
+}
+
+test "form feeds around the hex are ignored" {
+  expect first_three_picks(Secret.from_hex("\u{c}{sample_hex}\u{c}")) == [10, 2, 7]
+}
+
+test "a vertical tab, a no-break space or a byte order mark before the hex is refused" {
+  mark = each("\u{b}", "\u{a0}", "\u{feff}")
+  expect Secret.from_hex("{mark}{sample_hex}") fails :not_hex
+}
+
+test "text that's only whitespace is refused for its size" {
+  expect Secret.from_hex(" \t\n") fails :wrong_size
 }
 
 test "a secret whose bytes are all the same is refused" {
@@ -63,9 +82,11 @@ test "a secret with just one byte that differs is accepted, and keeps its picks"
     ("fffffffffffffffeffffffffffffffff", [10, 1, 7]),
   )
 
-  var draw = Draw<Int>.new(Secret.from_hex(hex), 3, 0)
-  draw.feed(one_to_ten, number_key)
-  expect draw.picked().rows == picked
+  expect first_three_picks(Secret.from_hex(hex)) == picked
+}
+
+test "a secret that repeats two bytes is accepted" {
+  expect first_three_picks(Secret.from_hex("00010001000100010001000100010001")) == [3, 7, 6]
 }
 
 test "zeros of the wrong size, or that aren't hex, are refused for that" {

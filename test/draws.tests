@@ -42,6 +42,14 @@ test "a draw that was fed nothing gives no rows and three zeros" {
 
 expect Count.of(-1) is none and Count.of(0) == 0
 
+test "a draw that's started with a size or a rate out of range panics" {
+  (size, rate) = each((3, -1), (3, 1_000_001), (-1, 0))
+  sim.allow_panics(1)
+  expect tasks.isolated(() => {
+    _ = Draw<Int>.new(sample_secret(), size, rate)
+  }) fails tasks.StopReport { reason: :panic, .. }
+}
+
 test "feeding goes on after a read, and can push out what was picked" {
   var draw = draw_of([1, 2, 3, 4, 5], 3)
   expect draw.picked().rows == [2, 3, 4] and draw.picked().seen == 5
@@ -51,11 +59,28 @@ test "feeding goes on after a read, and can push out what was picked" {
   expect draw.picked().rows == [10, 2, 7] and draw.picked().seen == 10
 }
 
+test "a key that was pushed out stays out when it comes again" {
+  var draw = draw_of([7], 1)
+  expect draw.picked().rows == [7]
+
+  for number in [2, 7] {
+    draw.feed([number], number_key)
+    expect draw.picked().rows == [2]
+  }
+
+  expect counts(draw) == Counts { seen: 3, chosen: 1, keys: 1 }
+}
+
 test "a draw also picks every key that its rate selects" {
   expect draw_of(one_to_ten, 2, 411_517).picked().rows == [10, 2, 7, 3]
   expect draw_of(one_to_ten, 2, 411_516).picked().rows == [10, 2, 7]
   expect draw_of(one_to_ten, 5, 411_517).picked().rows == [10, 2, 7, 3, 4]
   expect draw_of(one_to_ten, 0, 1_000_000).picked().rows == draw_order
+}
+
+test "a draw of size zero gives a batch's sample, but in the draw order" {
+  expect Sampler.new(sample_secret(), 411_517).sample(one_to_ten, number_key).rows == [2, 3, 7, 10]
+  expect draw_of(one_to_ten, 0, 411_517).picked().rows == [10, 2, 7, 3]
 }
 
 // A key, and a label that tells the row from others with that key.
@@ -73,6 +98,28 @@ test "size counts different keys, and every row with a picked key is picked" {
   draw.feed([([:int(7)], "e"), ([:int(10)], "f"), ([:int(2)], "g")], labeled_key)
   expect labels(draw) == "f a c g"
   expect counts(draw) == Counts { seen: 7, chosen: 4, keys: 2 }
+}
+
+test "texts that differ only in case, spacing or Unicode form are different keys" {
+  var draw = new_draw<Str>(5)
+  draw.feed(["eu", "eu ", "EU", "\u{e9}", "e\u{301}"], text => [:text(text)])
+  expect draw.picked().rows == ["eu", "eu ", "\u{e9}", "EU", "e\u{301}"]
+  expect counts(draw) == Counts { seen: 5, chosen: 5, keys: 5 }
+}
+
+test "a key with no fields, and each kind of empty one, is a key of its own" {
+  rows: List<Labeled> = [
+    ([], "a"),
+    ([:text("")], "b"),
+    ([:bytes([])], "c"),
+    ([:text(""), :text("")], "d"),
+    ([], "e"),
+  ]
+
+  var draw = new_draw<Labeled>(10)
+  draw.feed(rows, labeled_key)
+  expect labels(draw) == "b d a e c"
+  expect counts(draw) == Counts { seen: 5, chosen: 5, keys: 4 }
 }
 
 // That's why README.md has the consumer check that keys are unique.
@@ -150,6 +197,19 @@ fn joined_draw() -> Draw<Labeled> {
 test "a draw takes in another whose secret was made separately" {
   expect labels(joined_draw()) == "f a e d"
   expect counts(joined_draw()) == Counts { seen: 7, chosen: 4, keys: 3 }
+}
+
+test "either side of a join may be empty, and the part goes on apart from the total" {
+  var part = draw_of([1, 2, 3, 4, 5], 3), total = new_draw<Int>(3)
+  total.join(part)
+  expect total.picked().rows == [2, 3, 4] and total.picked().seen == 5
+
+  total.join(new_draw<Int>(3))
+  expect total.picked().rows == [2, 3, 4] and total.picked().seen == 5
+
+  part.feed([10], number_key)
+  expect part.picked().rows == [10, 2, 3] and part.picked().seen == 6
+  expect total.picked().rows == [2, 3, 4] and total.picked().seen == 5
 }
 
 test "a join is refused for the first thing that differs, and changes nothing" {

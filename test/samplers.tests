@@ -1,5 +1,7 @@
 // Which rows a sampler selects, singly and in batches.
 import audit_sampling { Field, Rate, Sample, Sampler, Secret }
+import sim
+import tasks
 import /src/rates { is_below_threshold }
 import ./helpers {
   BadLine, Order, eu_orders, order_key, order_line_key, sample_bytes, sample_secret, two_to_the_63,
@@ -27,6 +29,14 @@ test "each key enters the sample at its known rate" {
   expect is_first_selected_at([:text("eu"), :uint(u64.max_value()), :int(-1)], 932_949)
 }
 
+test "text is compared byte for byte, so each spelling enters at its own rate" {
+  expect is_first_selected_at([:text("eu")], 779_637)
+  expect is_first_selected_at([:text("eu ")], 790_338)
+  expect is_first_selected_at([:text("EU")], 917_634)
+  expect is_first_selected_at([:text("\u{e9}")], 802_744)
+  expect is_first_selected_at([:text("e\u{301}")], 950_093)
+}
+
 test "the threshold is exact" {
   (rate, first_left_out) = each(
     (1, u64(0x10c6_f7a0_b5ee)),
@@ -41,6 +51,15 @@ test "the threshold is exact" {
 expect not is_below_threshold(0, 0)
 expect is_below_threshold(u64.max_value(), 1_000_000)
 expect Rate.of(-1) is none and Rate.of(1_000_001) is none
+
+test "a sampler that's started with a rate out of range panics" {
+  rate: Int = each(-1, 1_000_001)
+  sim.allow_panics(1)
+  expect tasks.isolated(() => { _ = Sampler.new(sample_secret(), rate) }) fails tasks.StopReport {
+    reason: :panic,
+    ..,
+  }
+}
 
 // Whether a count is within four standard deviations of what chance would give.
 fn is_plausible(count: Int, trials: Int, chance: F64) -> Bool {
