@@ -5,7 +5,7 @@
 #
 # Before you add a line below, make sure that it gives a caller nothing of a secret but which rows
 # are selected, and give it a claim that says exactly what it returns.
-set -eu
+. "$(dirname "$0")/common.sh"
 
 expected() {
   cat <<'END'
@@ -47,8 +47,7 @@ pub type Count = Int where it >= 0
 END
 }
 
-listed=$(mktemp)
-trap 'rm -f "$listed"' EXIT
+listed=$work/listed
 
 # A second module at the top could be public too, so it's listed as well.
 for module in *.stet; do

@@ -1,14 +1,8 @@
 #!/bin/sh
 # Adds the package to a new project, as a user would, and tries to get at a secret from there.
-set -eu
+. "$(dirname "$0")/common.sh"
 
-package=$PWD
-work=$(mktemp -d)
-trap 'rm -rf "$work"' EXIT
-
-stet new "$work/user" tool empty >/dev/null
-cd "$work/user"
-stet add "$package" team/audit_sampling >/dev/null
+enter_user_project
 
 # Writes a program that has a secret, a sampler and a draw, and then runs the given line.
 write_program() {
@@ -34,24 +28,17 @@ fn main() {
 END
 }
 
-fail() {
-  echo "$1"
-  cat "$work/output"
-  exit 1
-}
-
 # The line has to run, and print exactly this to standard output and standard error.
 prints() {
   write_program "$2"
-  stet build src/main.stet --dev -o "$work/program" >"$work/output" 2>&1 || fail "didn't build: $2"
-  "$work/program" >"$work/output" 2>&1 || fail "didn't run: $2"
-  [ "$(cat "$work/output")" = "$1" ] || fail "didn't print '$1': $2"
+  run_program "$2"
+  printed "$1" "$2"
 }
 
 # The line has to be refused with this error code, so that a typo here can't pass for a refusal.
 refused() {
   write_program "$2"
-  if stet check >"$work/output" 2>&1; then fail "wasn't refused: $2"; fi
+  if capture stet check; then fail "wasn't refused: $2"; fi
   grep -q "^src/main.stet:17:[0-9]*: error: $1:" "$work/output" || fail "wasn't refused as $1: $2"
 }
 

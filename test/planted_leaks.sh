@@ -1,17 +1,7 @@
 #!/bin/sh
 # Checks test/interface.sh itself: plants a way to a secret in a copy of the package, and expects
 # that script to notice.
-set -eu
-
-package=$PWD
-work=$(mktemp -d)
-trap 'rm -rf "$work"' EXIT
-
-fail() {
-  echo "$1"
-  cat "$work/output"
-  exit 1
-}
+. "$(dirname "$0")/common.sh"
 
 enter_fresh_copy() {
   cd "$(mktemp -d "$work/copy.XXXXXX")"
@@ -22,8 +12,8 @@ enter_fresh_copy() {
 noticed() {
   enter_fresh_copy
   "$@"
-  stet check >"$work/output" 2>&1 || fail "didn't compile: $*"
-  if sh "$package/test/interface.sh" >"$work/output" 2>&1; then fail "wasn't noticed: $*"; fi
+  capture stet check || fail "didn't compile: $*"
+  if capture sh "$package/test/interface.sh"; then fail "wasn't noticed: $*"; fi
   grep -q 'Could that leak a secret?' "$work/output" || fail "failed for another reason: $*"
 }
 
@@ -58,7 +48,7 @@ offer_secret_from_proved() {
 }
 
 enter_fresh_copy
-sh "$package/test/interface.sh" >"$work/output" 2>&1 || fail "an untouched copy was refused"
+capture sh "$package/test/interface.sh" || fail "an untouched copy was refused"
 
 # A secret is opened in just one place, and only its own module can call that.
 for declared in 'pub fn' 'internal fn' 'fn'; do

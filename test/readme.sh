@@ -1,14 +1,8 @@
 #!/bin/sh
 # Adds the package to a new project, as a user would, and runs README.md's examples there as shown.
-set -eu
+. "$(dirname "$0")/common.sh"
 
-package=$PWD
-work=$(mktemp -d)
-trap 'rm -rf "$work"' EXIT
-
-stet new "$work/user" tool empty >/dev/null
-cd "$work/user"
-stet add "$package" team/audit_sampling >/dev/null
+enter_user_project
 
 # Each example goes in a file that's named for the heading above it.
 mkdir "$work/examples"
@@ -18,34 +12,22 @@ awk -v folder="$work/examples" '
   /^#+ / { heading = $0; sub(/^#+ /, "", heading) }
 ' "$package/README.md"
 
-fail() {
-  echo "$heading: $1"
-  cat "$work/output"
-  exit 1
-}
-
 # The example under this heading has to build and run. It becomes the project's program.
 runs() {
   heading=$1
-  mv "$work/examples/$heading" src/main.stet 2>"$work/output" || fail "README.md has no such example"
-  stet build src/main.stet --dev -o "$work/program" >"$work/output" 2>&1 || fail "didn't build"
-  "$work/program" >"$work/output" 2>&1 || fail "didn't run"
-}
-
-# The last example has to have printed exactly this.
-printed() {
-  [ "$(cat "$work/output")" = "$1" ] || fail "didn't print '$1'"
+  capture mv "$work/examples/$heading" src/main.stet || fail "README.md has no example: $heading"
+  run_program "$heading"
 }
 
 # The tests on standard input have to pass. They can call the last example's functions.
 passes() {
   cat >src/main.tests
-  stet test src/main.tests >"$work/output" 2>&1 || fail "failed its tests"
+  capture stet test src/main.tests || fail "failed its tests: $heading"
   rm src/main.tests
 }
 
 runs 'Checking that keys are unique'
-printed 'eu 2 is repeated'
+printed 'eu 2 is repeated' "$heading"
 passes <<'END'
 import team/audit_sampling { Draw, Secret }
 
@@ -89,7 +71,7 @@ test "it reports each row that gets no chance of its own in a draw" (drawn: List
 END
 
 runs 'Drawing with several workers'
-printed 'chose 60 of 6000'
+printed 'chose 60 of 6000' "$heading"
 passes <<'END'
 fn sample_secret() -> Secret { Secret.from_hex("000102030405060708090a0b0c0d0e0f") }
 
