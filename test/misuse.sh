@@ -23,7 +23,7 @@ fn main() {
   sampler = Sampler.new(secret, 10_000)
   var draw = Draw<Int>.new(secret, 2, 0)
   draw.feed([1, 2, 3], number => [:int(number)])
-  $1
+  $1  // The line under test.
 }
 END
 }
@@ -39,7 +39,9 @@ prints() {
 refused() {
   write_program "$2"
   if capture stet check; then fail "wasn't refused: $2"; fi
-  grep -q "^src/main.stet:17:[0-9]*: error: $1:" "$work/output" || fail "wasn't refused as $1: $2"
+  line=$(grep -n 'The line under test' src/main.stet | cut -d: -f1)
+  grep -q "^src/main.stet:$line:[0-9]*: error: $1:" "$work/output" ||
+    fail "wasn't refused as $1: $2"
 }
 
 # What isn't secret can be used in the same ways.
