@@ -5,7 +5,7 @@
 
 enter_fresh_copy() {
   cd "$(mktemp -d "$work/copy.XXXXXX")"
-  cp -R "$package"/*.stet "$package/src" "$package/demo" "$package/bench" .
+  cp -R "$package"/*.stet "$package/src" "$package/demo" "$package/bench" "$package/test" .
 }
 
 # Runs the given command to plant a leak. It has to compile, so that a typo here can't pass for one.
