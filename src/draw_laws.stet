@@ -1,4 +1,4 @@
-// What follows from the rules of a draw. proved.stet applies these to the package's own calls.
+// General facts that follow from the definition of a draw in draw_rules.stet. Only proofs use this.
 
 import ./draw_rules {
   Fed, draw_order, is_ascending, is_selected, picked_keys, picked_rows, ranks_of, rows_with,
@@ -35,6 +35,37 @@ pub proof fn selected_keys_come_first(order: [Rank], rate: Int) {
   if order.size > 0 { selected_keys_come_first(order[..order.size - 1], rate) }
 }
 
+pub proof fn order_changes_no_key(a: [Rank], b: [Rank], size: Int, rate: Int) {
+  require size >= 0, every rank: Rank { a.has(rank) == b.has(rank) }
+
+  claim picked_keys(a, size, rate) == picked_keys(b, size, rate)
+
+  same_members_sorted(draw_order(a), draw_order(b), (x, y) => x < y)
+}
+
+// The rest of this file is about the rows that go with the picks.
+
+pub proof fn rows_with_both<Row: Copy>(first: [Fed<Row>], second: [Fed<Row>]) {
+  claim every rank: Rank {
+    identical(rows_with(first + second, rank), rows_with(first, rank) + rows_with(second, rank))
+  }
+}
+
+pub proof fn rows_with_more<Row: Copy>(fed: [Fed<Row>], rank: Rank, rows: [Row]) {
+  spec more = rows.map(row => Fed { rank, row })
+
+  claim identical(rows_with(fed + more, rank), rows_with(fed, rank) + rows)
+  claim every other: Rank {
+    other == rank or identical(rows_with(fed + more, other), rows_with(fed, other))
+  }
+
+  rows_with_both(fed, more)
+}
+
+pub proof fn fed_keys_have_rows<Row: Copy>(fed: [Fed<Row>]) {
+  claim every rank: Rank { ranks_of(fed).has(rank) == (rows_with(fed, rank).size > 0) }
+}
+
 pub proof fn more_only_adds_rows_at_the_end<Row: Copy>(
   fed: [Fed<Row>],
   small: Int,
@@ -52,14 +83,6 @@ pub proof fn more_only_adds_rows_at_the_end<Row: Copy>(
   fewer = picked_keys(ranks, small, low)
   more = picked_keys(ranks, large, high)
   prove more == fewer + more[fewer.size..]
-}
-
-pub proof fn order_changes_no_key(a: [Rank], b: [Rank], size: Int, rate: Int) {
-  require size >= 0, every rank: Rank { a.has(rank) == b.has(rank) }
-
-  claim picked_keys(a, size, rate) == picked_keys(b, size, rate)
-
-  same_members_sorted(draw_order(a), draw_order(b), (x, y) => x < y)
 }
 
 // Only rows that share a key can trade places, and `label` can't tell those apart.
@@ -83,8 +106,8 @@ pub proof fn order_changes_no_label<Row: Copy>(
     permutation_size(a.filter(each => each.rank == rank), b.filter(each => each.rank == rank))
   }
 
-  draw_rules.fed_keys_have_rows(a)
-  draw_rules.fed_keys_have_rows(b)
+  fed_keys_have_rows(a)
+  fed_keys_have_rows(b)
   order_changes_no_key(ranks_of(a), ranks_of(b), size, rate)
 
   prove every each in b { label(each.row) == each.rank.encoded }

@@ -3,7 +3,9 @@
 // A key that misses the picks, or is pushed out of them, can't come back, since later keys only
 // move it further down the order. So nothing has to be remembered about it.
 
-import ./draw_rules { Fed, has_no_excess, misses, picked_keys, picked_rows, ranks_of, rows_with }
+import ./draw_laws
+import ./draw_rules { Fed, picked_keys, picked_rows, ranks_of, rows_with }
+import ./picks_lemmas { has_no_excess, misses }
 import ./ranks { Rank, RankQueue }
 import ./rates { Rate, is_below_threshold }
 
@@ -47,7 +49,7 @@ pub fn Picks.add(edit self, rank: Rank, rows: [Row]) {
   claim identical(@fed, old @fed + rows.map(row => Fed { rank, row }))
 
   is_too_late = @is_too_late(rank)
-  proof draw_rules.rows_with_more(@fed, rank, rows)
+  proof draw_laws.rows_with_more(@fed, rank, rows)
   @fed = proof_only(@fed + rows.map(row => Fed { rank, row }))
   if is_too_late { return }
 
@@ -93,7 +95,7 @@ pub fn Picks.join(edit self, other: Picks<Row>) {
       )
     }
 
-    proof draw_rules.rows_with_more(@fed, rank, rows)
+    proof draw_laws.rows_with_more(@fed, rank, rows)
     @add(rank, rows)
   }
 
@@ -102,10 +104,10 @@ pub fn Picks.join(edit self, other: Picks<Row>) {
   prove every rank: Rank {
     if misses(rank, other.groups, @size, @rate) { misses(rank, @groups, @size, @rate) }
   } by {
-    draw_rules.a_miss_carries_over(rank, other.groups, @groups, @size, @rate)
+    picks_lemmas.a_miss_carries_over(rank, other.groups, @groups, @size, @rate)
   }
 
-  proof draw_rules.rows_with_both(old @fed, other.fed)
+  proof draw_laws.rows_with_both(old @fed, other.fed)
   @fed = proof_only(old @fed + other.fed)
 }
 
@@ -140,5 +142,5 @@ proof fn Picks.keeps_the_picked_keys(self, keys: [Rank]) {
 
   claim keys == picked_keys(ranks_of(@fed), @size, @rate)
 
-  draw_rules.kept_keys_are_the_picks(@groups, keys, ranks_of(@fed), @size, @rate)
+  picks_lemmas.kept_keys_are_the_picks(@groups, keys, ranks_of(@fed), @size, @rate)
 }

@@ -27,8 +27,8 @@ pub proof fn a_stand_in_has_the_same_picks<Row: Copy>(
   claim picked_keys(ranks_of(few), size, rate) == picked_keys(ranks_of(all), size, rate)
   claim identical(picked_rows(few, size, rate), picked_rows(all, size, rate))
 
-  draw_rules.fed_keys_have_rows(few)
-  draw_rules.fed_keys_have_rows(all)
+  draw_laws.fed_keys_have_rows(few)
+  draw_laws.fed_keys_have_rows(all)
   keys_that_miss_change_nothing(ranks_of(few), ranks_of(all), size, rate)
 }
 
@@ -44,8 +44,8 @@ pub proof fn stand_ins_add_up<Row: Copy>(
 
   claim stands_in(few + next_few, all + next_all, size, rate)
 
-  draw_rules.rows_with_both(few, next_few)
-  draw_rules.rows_with_both(all, next_all)
+  draw_laws.rows_with_both(few, next_few)
+  draw_laws.rows_with_both(all, next_all)
   no_picked_row_is_lost(few, all, ranks_of(all + next_all), size, rate)
   no_picked_row_is_lost(next_few, next_all, ranks_of(all + next_all), size, rate)
 }
@@ -64,8 +64,8 @@ proof fn no_picked_row_is_lost<Row: Copy>(
   claim every rank in picked_keys(whole, size, rate) {
     identical(rows_with(few, rank), rows_with(part, rank))
   } by {
-    draw_rules.fed_keys_have_rows(few)
-    draw_rules.fed_keys_have_rows(part)
+    draw_laws.fed_keys_have_rows(few)
+    draw_laws.fed_keys_have_rows(part)
     if ranks_of(part).has(rank) {
       a_pick_is_picked_from_fewer(rank, ranks_of(part), whole, size, rate)
     }
@@ -157,7 +157,7 @@ proof fn fed_with_keeps_rows<Row: Copy>(fed: [Fed<Row>], keys: [Rank]) {
     group = fed.filter(each => each.rank == last)
     fed_with_keeps_rows(fed, others)
     prove identical(group, rows_with(fed, last).map(row => Fed { rank: last, row }))
-    draw_rules.rows_with_more(fed_with(fed, others), last, rows_with(fed, last))
+    draw_laws.rows_with_more(fed_with(fed, others), last, rows_with(fed, last))
   }
 }
 
