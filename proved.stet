@@ -330,7 +330,7 @@ pub proof fn no_row_escapes_a_draw(
   keys.same_keys_encode_alike(twin.key, row.key)
   draw_laws.picked_rows_are_fed_rows(draw.fed(), size, rate, row)
   draw_laws.picked_rows_are_fed_rows(draw.fed(), size, rate, twin)
-  draw_laws.selected_keys_are_picked(draw_rules.ranks_of(draw.fed()), size, rate)
+  draw_laws.picks_are_the_lowest(draw_rules.ranks_of(draw.fed()), size, rate)
   if rows.find(row) is some(at) {
     prove draw_rules.is_selected(draw.fed()[at].rank, rate) == is_selected
     prove draw_rules.ranks_of(draw.fed()).has(draw.fed()[at].rank)

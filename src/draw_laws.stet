@@ -24,7 +24,7 @@ pub proof fn picks_start_the_draw_order(ranks: [Rank], size: Int, rate: Int) {
   prove order[count..].filter(rank => is_selected(rank, rate)) == []
 }
 
-pub proof fn selected_keys_come_first(order: [Rank], rate: Int) {
+proof fn selected_keys_come_first(order: [Rank], rate: Int) {
   require is_ascending(order)
   decreases order.size
 
@@ -35,12 +35,67 @@ pub proof fn selected_keys_come_first(order: [Rank], rate: Int) {
   if order.size > 0 { selected_keys_come_first(order[..order.size - 1], rate) }
 }
 
-pub proof fn order_changes_no_key(a: [Rank], b: [Rank], size: Int, rate: Int) {
-  require size >= 0, every rank: Rank { a.has(rank) == b.has(rank) }
+// A key is left out only if the rate doesn't select it, and a full draw of lower keys is picked.
+pub proof fn picks_are_the_lowest(ranks: [Rank], size: Int, rate: Int) {
+  require size >= 0
 
-  claim picked_keys(a, size, rate) == picked_keys(b, size, rate)
+  spec picks = picked_keys(ranks, size, rate)
 
-  same_members_sorted(draw_order(a), draw_order(b), (x, y) => x < y)
+  claim is_ascending(picks) and every rank in picks { ranks.has(rank) }
+  claim picks.size <= size or every rank in picks { is_selected(rank, rate) }
+  claim every rank in ranks {
+    picks.has(rank)
+      or (not is_selected(rank, rate)
+        and picks.size >= size
+        and every pick in picks { pick < rank })
+  }
+
+  picks_start_the_draw_order(ranks, size, rate)
+  selected_keys_come_first(draw_order(ranks), rate)
+}
+
+// Leaving other keys out can only move a key up the draw order.
+pub proof fn a_pick_is_picked_from_fewer(
+  rank: Rank,
+  few: [Rank],
+  all: [Rank],
+  size: Int,
+  rate: Int,
+) {
+  require size >= 0, every each in few { all.has(each) }
+  require few.has(rank), picked_keys(all, size, rate).has(rank)
+
+  claim picked_keys(few, size, rate).has(rank)
+
+  picks_are_the_lowest(few, size, rate)
+  picks_are_the_lowest(all, size, rate)
+
+  // Otherwise `all` would pick this key and a full draw of lower ones, which is too many.
+  if not picked_keys(few, size, rate).has(rank) {
+    pigeonhole(picked_keys(few, size, rate) + [rank], key => key, picked_keys(all, size, rate))
+  }
+}
+
+// Only which keys were fed matters, and not their order or those that weren't picked.
+pub proof fn keys_that_miss_change_nothing(few: [Rank], all: [Rank], size: Int, rate: Int) {
+  require size >= 0, every rank in few { all.has(rank) }
+  require every rank in picked_keys(all, size, rate) { few.has(rank) }
+
+  claim picked_keys(few, size, rate) == picked_keys(all, size, rate)
+
+  ours = picked_keys(few, size, rate)
+  theirs = picked_keys(all, size, rate)
+  picks_are_the_lowest(few, size, rate)
+  picks_are_the_lowest(all, size, rate)
+  prove every rank in theirs { ours.has(rank) } by {
+    a_pick_is_picked_from_fewer(rank, few, all, size, rate)
+  }
+
+  prove every rank in ours { theirs.has(rank) } by {
+    if not theirs.has(rank) { pigeonhole(theirs + [rank], key => key, ours) }
+  }
+
+  same_members_sorted(ours, theirs, (a, b) => a < b)
 }
 
 // The rest of this file is about the rows that go with the picks.
@@ -108,7 +163,8 @@ pub proof fn order_changes_no_label<Row: Copy>(
 
   fed_keys_have_rows(a)
   fed_keys_have_rows(b)
-  order_changes_no_key(ranks_of(a), ranks_of(b), size, rate)
+  picks_are_the_lowest(ranks_of(b), size, rate)
+  keys_that_miss_change_nothing(ranks_of(a), ranks_of(b), size, rate)
 
   prove every each in b { label(each.row) == each.rank.encoded }
   prove every rank: Rank {
@@ -170,15 +226,4 @@ proof fn rows_of_keys<Row: Copy + Equal>(fed: [Fed<Row>], keys: [Rank], row: Row
       unfold rows_with(fed, last)
     }
   }
-}
-
-pub proof fn selected_keys_are_picked(ranks: [Rank], size: Int, rate: Int) {
-  require size >= 0
-
-  claim every rank in ranks {
-    not is_selected(rank, rate) or picked_keys(ranks, size, rate).has(rank)
-  }
-
-  picks_start_the_draw_order(ranks, size, rate)
-  selected_keys_come_first(draw_order(ranks), rate)
 }

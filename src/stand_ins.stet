@@ -1,9 +1,7 @@
 // Why a worker's picked rows can stand in for all that it was fed. Only proofs use this.
 
 import ./draw_laws
-import ./draw_rules {
-  Fed, draw_order, is_ascending, is_selected, picked_keys, picked_rows, ranks_of, rows_with,
-}
+import ./draw_rules { Fed, is_ascending, picked_keys, picked_rows, ranks_of, rows_with }
 import ./ranks { Rank }
 
 // Whether `few` has no key that `all` lacks, and has every row of the keys that `all` picks.
@@ -29,7 +27,7 @@ pub proof fn a_stand_in_has_the_same_picks<Row: Copy>(
 
   draw_laws.fed_keys_have_rows(few)
   draw_laws.fed_keys_have_rows(all)
-  keys_that_miss_change_nothing(ranks_of(few), ranks_of(all), size, rate)
+  draw_laws.keys_that_miss_change_nothing(ranks_of(few), ranks_of(all), size, rate)
 }
 
 pub proof fn stand_ins_add_up<Row: Copy>(
@@ -67,64 +65,9 @@ proof fn no_picked_row_is_lost<Row: Copy>(
     draw_laws.fed_keys_have_rows(few)
     draw_laws.fed_keys_have_rows(part)
     if ranks_of(part).has(rank) {
-      a_pick_is_picked_from_fewer(rank, ranks_of(part), whole, size, rate)
+      draw_laws.a_pick_is_picked_from_fewer(rank, ranks_of(part), whole, size, rate)
     }
   }
-}
-
-// Leaving other keys out can only move a key up the draw order.
-proof fn a_pick_is_picked_from_fewer(rank: Rank, few: [Rank], all: [Rank], size: Int, rate: Int) {
-  require size >= 0, every each in few { all.has(each) }
-  require few.has(rank), picked_keys(all, size, rate).has(rank)
-
-  claim picked_keys(few, size, rate).has(rank)
-
-  picks_are_the_lowest(few, size, rate)
-  picks_are_the_lowest(all, size, rate)
-
-  // Otherwise `all` would pick this key and a full draw of lower ones, which is too many.
-  if not picked_keys(few, size, rate).has(rank) {
-    pigeonhole(picked_keys(few, size, rate) + [rank], key => key, picked_keys(all, size, rate))
-  }
-}
-
-proof fn keys_that_miss_change_nothing(few: [Rank], all: [Rank], size: Int, rate: Int) {
-  require size >= 0, every rank in few { all.has(rank) }
-  require every rank in picked_keys(all, size, rate) { few.has(rank) }
-
-  claim picked_keys(few, size, rate) == picked_keys(all, size, rate)
-
-  ours = picked_keys(few, size, rate)
-  theirs = picked_keys(all, size, rate)
-  picks_are_the_lowest(few, size, rate)
-  picks_are_the_lowest(all, size, rate)
-  prove every rank in theirs { ours.has(rank) } by {
-    a_pick_is_picked_from_fewer(rank, few, all, size, rate)
-  }
-
-  prove every rank in ours { theirs.has(rank) } by {
-    if not theirs.has(rank) { pigeonhole(theirs + [rank], key => key, ours) }
-  }
-
-  same_members_sorted(ours, theirs, (a, b) => a < b)
-}
-
-proof fn picks_are_the_lowest(ranks: [Rank], size: Int, rate: Int) {
-  require size >= 0
-
-  spec picks = picked_keys(ranks, size, rate)
-
-  claim is_ascending(picks) and every rank in picks { ranks.has(rank) }
-  claim picks.size <= size or every rank in picks { is_selected(rank, rate) }
-  claim every rank in ranks {
-    picks.has(rank)
-      or (not is_selected(rank, rate)
-        and picks.size >= size
-        and every pick in picks { pick < rank })
-  }
-
-  draw_laws.picks_start_the_draw_order(ranks, size, rate)
-  draw_laws.selected_keys_come_first(draw_order(ranks), rate)
 }
 
 // What was fed of these keys, key by key.
@@ -178,7 +121,7 @@ pub proof fn picked_rows_stand_in<Row: Copy>(
   claim stands_in(few, all, size, rate)
 
   keys = picked_keys(ranks_of(all), size, rate)
-  picks_are_the_lowest(ranks_of(all), size, rate)
+  draw_laws.picks_are_the_lowest(ranks_of(all), size, rate)
   fed_with_keeps_rows(all, keys)
   prove identical(few, fed_with(all, keys))
 }
