@@ -9,7 +9,7 @@ must terminate
 
 import codec
 import siphash
-import ./src/draw_rules { Fed, picked_keys, picked_rows, ranks_of }
+import ./src/draw_rules { Fed, picked_ranks, picked_rows, ranks_of }
 import ./src/keys
 import ./src/picks { Picks }
 import ./src/ranks { Rank }
@@ -285,7 +285,7 @@ pub data Picked<Row> { rows: List<Row>, seen: Count, chosen: Count, keys: Count 
 pub fn Draw.picked(self) -> Picked<Row> {
   claim identical(result.rows, picked_rows(@fed(), @picks.size, @picks.rate))
   claim result.seen == @fed().size and result.chosen == result.rows.size
-  claim result.keys == picked_keys(ranks_of(@fed()), @picks.size, @picks.rate).size
+  claim result.keys == picked_ranks(ranks_of(@fed()), @picks.size, @picks.rate).size
 
   rows = @picks.rows()
   Picked { seen: @seen, chosen: rows.size, keys: @picks.key_count(), rows }

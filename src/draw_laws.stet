@@ -1,11 +1,11 @@
 // General facts that follow from the definition of a draw in draw_rules.stet. Only proofs use this.
 
 import ./draw_rules {
-  Fed, draw_order, is_ascending, is_selected, picked_keys, picked_rows, ranks_of, rows_with,
+  Fed, draw_order, is_ascending, is_selected, picked_ranks, picked_rows, ranks_of, rows_with,
 }
 import ./ranks { Rank }
 
-// Exactly `size` keys, unless fewer were fed or the rate selects more.
+// Exactly `size` ranks, unless fewer were fed or the rate selects more.
 pub spec fn picked_count(ranks: [Rank], size: Int, rate: Int) -> Int {
   order = draw_order(ranks)
   max(min(size, order.size), order.count(rank => is_selected(rank, rate)))
@@ -14,17 +14,17 @@ pub spec fn picked_count(ranks: [Rank], size: Int, rate: Int) -> Int {
 pub proof fn picks_start_the_draw_order(ranks: [Rank], size: Int, rate: Int) {
   require size >= 0
 
-  claim picked_keys(ranks, size, rate) == draw_order(ranks)[..picked_count(ranks, size, rate)]
+  claim picked_ranks(ranks, size, rate) == draw_order(ranks)[..picked_count(ranks, size, rate)]
 
   order = draw_order(ranks)
   first = min(size, order.size)
   count = picked_count(ranks, size, rate)
-  selected_keys_come_first(order, rate)
+  selected_ranks_come_first(order, rate)
   prove order[first..count].filter(rank => is_selected(rank, rate)) == order[first..count]
   prove order[count..].filter(rank => is_selected(rank, rate)) == []
 }
 
-proof fn selected_keys_come_first(order: [Rank], rate: Int) {
+proof fn selected_ranks_come_first(order: [Rank], rate: Int) {
   require is_ascending(order)
   decreases order.size
 
@@ -32,14 +32,14 @@ proof fn selected_keys_come_first(order: [Rank], rate: Int) {
     is_selected(rank, rate) == (at < order.count(each => is_selected(each, rate)))
   }
 
-  if order.size > 0 { selected_keys_come_first(order[..order.size - 1], rate) }
+  if order.size > 0 { selected_ranks_come_first(order[..order.size - 1], rate) }
 }
 
-// A key is left out only if the rate doesn't select it, and a full draw of lower keys is picked.
+// A rank is left out only if the rate doesn't select it, and a full draw of lower ranks is picked.
 pub proof fn picks_are_the_lowest(ranks: [Rank], size: Int, rate: Int) {
   require size >= 0
 
-  spec picks = picked_keys(ranks, size, rate)
+  spec picks = picked_ranks(ranks, size, rate)
 
   claim is_ascending(picks) and every rank in picks { ranks.has(rank) }
   claim picks.size <= size or every rank in picks { is_selected(rank, rate) }
@@ -51,10 +51,10 @@ pub proof fn picks_are_the_lowest(ranks: [Rank], size: Int, rate: Int) {
   }
 
   picks_start_the_draw_order(ranks, size, rate)
-  selected_keys_come_first(draw_order(ranks), rate)
+  selected_ranks_come_first(draw_order(ranks), rate)
 }
 
-// Leaving other keys out can only move a key up the draw order.
+// Leaving other ranks out can only move a rank up the draw order.
 pub proof fn a_pick_is_picked_from_fewer(
   rank: Rank,
   few: [Rank],
@@ -63,28 +63,28 @@ pub proof fn a_pick_is_picked_from_fewer(
   rate: Int,
 ) {
   require size >= 0, every each in few { all.has(each) }
-  require few.has(rank), picked_keys(all, size, rate).has(rank)
+  require few.has(rank), picked_ranks(all, size, rate).has(rank)
 
-  claim picked_keys(few, size, rate).has(rank)
+  claim picked_ranks(few, size, rate).has(rank)
 
   picks_are_the_lowest(few, size, rate)
   picks_are_the_lowest(all, size, rate)
 
-  // Otherwise `all` would pick this key and a full draw of lower ones, which is too many.
-  if not picked_keys(few, size, rate).has(rank) {
-    pigeonhole(picked_keys(few, size, rate) + [rank], key => key, picked_keys(all, size, rate))
+  // Otherwise `all` would pick this rank and a full draw of lower ones, which is too many.
+  if not picked_ranks(few, size, rate).has(rank) {
+    pigeonhole(picked_ranks(few, size, rate) + [rank], each => each, picked_ranks(all, size, rate))
   }
 }
 
-// Only which keys were fed matters, and not their order or those that weren't picked.
-pub proof fn keys_that_miss_change_nothing(few: [Rank], all: [Rank], size: Int, rate: Int) {
+// Only which ranks were fed matters, and not their order or those that weren't picked.
+pub proof fn ranks_that_miss_change_nothing(few: [Rank], all: [Rank], size: Int, rate: Int) {
   require size >= 0, every rank in few { all.has(rank) }
-  require every rank in picked_keys(all, size, rate) { few.has(rank) }
+  require every rank in picked_ranks(all, size, rate) { few.has(rank) }
 
-  claim picked_keys(few, size, rate) == picked_keys(all, size, rate)
+  claim picked_ranks(few, size, rate) == picked_ranks(all, size, rate)
 
-  ours = picked_keys(few, size, rate)
-  theirs = picked_keys(all, size, rate)
+  ours = picked_ranks(few, size, rate)
+  theirs = picked_ranks(all, size, rate)
   picks_are_the_lowest(few, size, rate)
   picks_are_the_lowest(all, size, rate)
   prove every rank in theirs { ours.has(rank) } by {
@@ -92,7 +92,7 @@ pub proof fn keys_that_miss_change_nothing(few: [Rank], all: [Rank], size: Int, 
   }
 
   prove every rank in ours { theirs.has(rank) } by {
-    if not theirs.has(rank) { pigeonhole(theirs + [rank], key => key, ours) }
+    if not theirs.has(rank) { pigeonhole(theirs + [rank], each => each, ours) }
   }
 
   same_members_sorted(ours, theirs, (a, b) => a < b)
@@ -117,7 +117,7 @@ pub proof fn rows_with_more<Row: Copy>(fed: [Fed<Row>], rank: Rank, rows: [Row])
   rows_with_both(fed, more)
 }
 
-pub proof fn fed_keys_have_rows<Row: Copy>(fed: [Fed<Row>]) {
+pub proof fn fed_ranks_have_rows<Row: Copy>(fed: [Fed<Row>]) {
   claim every rank: Rank { ranks_of(fed).has(rank) == (rows_with(fed, rank).size > 0) }
 }
 
@@ -135,12 +135,12 @@ pub proof fn more_only_adds_rows_at_the_end<Row: Copy>(
   ranks = ranks_of(fed)
   picks_start_the_draw_order(ranks, small, low)
   picks_start_the_draw_order(ranks, large, high)
-  fewer = picked_keys(ranks, small, low)
-  more = picked_keys(ranks, large, high)
+  fewer = picked_ranks(ranks, small, low)
+  more = picked_ranks(ranks, large, high)
   prove more == fewer + more[fewer.size..]
 }
 
-// Only rows that share a key can trade places, and `label` can't tell those apart.
+// Only rows that share a rank can trade places, and `label` can't tell those apart.
 pub proof fn order_changes_no_label<Row: Copy>(
   a: [Fed<Row>],
   b: [Fed<Row>],
@@ -151,7 +151,7 @@ pub proof fn order_changes_no_label<Row: Copy>(
   require size >= 0, is_permutation(a, b)
   require every each in a { label(each.row) == each.rank.encoded }
 
-  claim picked_keys(ranks_of(a), size, rate) == picked_keys(ranks_of(b), size, rate)
+  claim picked_ranks(ranks_of(a), size, rate) == picked_ranks(ranks_of(b), size, rate)
   claim picked_rows(a, size, rate).map(label) == picked_rows(b, size, rate).map(label)
 
   prove every rank: Rank { rows_with(a, rank).size == rows_with(b, rank).size } by {
@@ -161,23 +161,23 @@ pub proof fn order_changes_no_label<Row: Copy>(
     permutation_size(a.filter(each => each.rank == rank), b.filter(each => each.rank == rank))
   }
 
-  fed_keys_have_rows(a)
-  fed_keys_have_rows(b)
+  fed_ranks_have_rows(a)
+  fed_ranks_have_rows(b)
   picks_are_the_lowest(ranks_of(b), size, rate)
-  keys_that_miss_change_nothing(ranks_of(a), ranks_of(b), size, rate)
+  ranks_that_miss_change_nothing(ranks_of(a), ranks_of(b), size, rate)
 
   prove every each in b { label(each.row) == each.rank.encoded }
   prove every rank: Rank {
     rows_with(a, rank).map(label) == rows_with(b, rank).map(label)
   } by {
-    labels_follow_the_key(a, rank, label)
-    labels_follow_the_key(b, rank, label)
+    labels_follow_the_rank(a, rank, label)
+    labels_follow_the_rank(b, rank, label)
   }
 
-  labels_agree(a, b, picked_keys(ranks_of(a), size, rate), label)
+  labels_agree(a, b, picked_ranks(ranks_of(a), size, rate), label)
 }
 
-proof fn labels_follow_the_key<Row: Copy>(fed: [Fed<Row>], rank: Rank, label: fn(Row) -> [u8]) {
+proof fn labels_follow_the_rank<Row: Copy>(fed: [Fed<Row>], rank: Rank, label: fn(Row) -> [u8]) {
   require every each in fed { label(each.row) == each.rank.encoded }
 
   claim every row in rows_with(fed, rank) { label(row) == rank.encoded }
@@ -186,18 +186,18 @@ proof fn labels_follow_the_key<Row: Copy>(fed: [Fed<Row>], rank: Rank, label: fn
 proof fn labels_agree<Row: Copy>(
   a: [Fed<Row>],
   b: [Fed<Row>],
-  keys: [Rank],
+  ranks: [Rank],
   label: fn(Row) -> [u8],
 ) {
   require every rank: Rank {
     rows_with(a, rank).map(label) == rows_with(b, rank).map(label)
   }
 
-  claim keys.flat_map(rank => rows_with(a, rank)).map(label)
-    == keys.flat_map(rank => rows_with(b, rank)).map(label)
+  claim ranks.flat_map(rank => rows_with(a, rank)).map(label)
+    == ranks.flat_map(rank => rows_with(b, rank)).map(label)
 }
 
-// A row is picked just when it was fed with a picked key.
+// A row is picked just when it was fed with a picked rank.
 pub proof fn picked_rows_are_fed_rows<Row: Copy + Equal>(
   fed: [Fed<Row>],
   size: Int,
@@ -207,20 +207,20 @@ pub proof fn picked_rows_are_fed_rows<Row: Copy + Equal>(
   require size >= 0
 
   claim picked_rows(fed, size, rate).has(row) == any each in fed {
-    each.row == row and picked_keys(ranks_of(fed), size, rate).has(each.rank)
+    each.row == row and picked_ranks(ranks_of(fed), size, rate).has(each.rank)
   }
 
-  rows_of_keys(fed, picked_keys(ranks_of(fed), size, rate), row)
+  rows_of_ranks(fed, picked_ranks(ranks_of(fed), size, rate), row)
 }
 
-proof fn rows_of_keys<Row: Copy + Equal>(fed: [Fed<Row>], keys: [Rank], row: Row) {
-  decreases keys.size
+proof fn rows_of_ranks<Row: Copy + Equal>(fed: [Fed<Row>], ranks: [Rank], row: Row) {
+  decreases ranks.size
 
-  claim keys.flat_map(rank => rows_with(fed, rank)).has(row)
-    == any each in fed { each.row == row and keys.has(each.rank) }
+  claim ranks.flat_map(rank => rows_with(fed, rank)).has(row)
+    == any each in fed { each.row == row and ranks.has(each.rank) }
 
-  if keys.last() is some(last) {
-    rows_of_keys(fed, keys[..keys.size - 1], row)
+  if ranks.last() is some(last) {
+    rows_of_ranks(fed, ranks[..ranks.size - 1], row)
     prove rows_with(fed, last).has(row)
         == any each in fed { each.row == row and each.rank == last } by {
       unfold rows_with(fed, last)

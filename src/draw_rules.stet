@@ -1,5 +1,7 @@
 // The definition of a draw: what it picks, worked out from all the rows that it was ever fed. The
 // code is proved to agree with this, and never runs it.
+//
+// Each different key has its own `Rank`, so README.md's rules about keys are about ranks here.
 
 import ./ranks { Rank }
 
@@ -8,7 +10,7 @@ pub spec data Fed<Row> { rank: Rank, row: Row }
 
 pub spec fn is_ascending(ranks: [Rank]) -> Bool { ranks.strictly_sorted((a, b) => a < b) }
 
-// The different keys, lowest first.
+// The different ranks, lowest first.
 pub spec fn draw_order(ranks: [Rank]) -> [Rank] {
   opaque
 
@@ -24,8 +26,8 @@ pub spec fn is_selected(rank: Rank, rate: Int) -> Bool {
   Int(rank.hash) * 1_000_000 < rate * (1 << 64)
 }
 
-// The first `size` keys in the draw order, and every other that the rate selects.
-pub spec fn picked_keys(ranks: [Rank], size: Int, rate: Int) -> [Rank] {
+// The first `size` ranks in the draw order, and every other that the rate selects.
+pub spec fn picked_ranks(ranks: [Rank], size: Int, rate: Int) -> [Rank] {
   opaque
 
   require size >= 0
@@ -37,7 +39,7 @@ pub spec fn picked_keys(ranks: [Rank], size: Int, rate: Int) -> [Rank] {
 
 pub spec fn ranks_of<Row: Copy>(fed: [Fed<Row>]) -> [Rank] { fed.map(each => each.rank) }
 
-// The rows that have this key, in the order fed.
+// The rows that have this rank, in the order fed.
 pub spec fn rows_with<Row: Copy>(fed: [Fed<Row>], rank: Rank) -> [Row] {
   opaque
   fed.filter(each => each.rank == rank).map(each => each.row)
@@ -46,5 +48,5 @@ pub spec fn rows_with<Row: Copy>(fed: [Fed<Row>], rank: Rank) -> [Row] {
 pub spec fn picked_rows<Row: Copy>(fed: [Fed<Row>], size: Int, rate: Int) -> [Row] {
   require size >= 0
 
-  picked_keys(ranks_of(fed), size, rate).flat_map(rank => rows_with(fed, rank))
+  picked_ranks(ranks_of(fed), size, rate).flat_map(rank => rows_with(fed, rank))
 }

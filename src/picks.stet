@@ -1,10 +1,10 @@
-// Keeps the rows that a draw has picked so far. It's given each key's hash, and never the secret.
+// Keeps the rows that a draw has picked so far. It's given each key's rank, and never the secret.
 //
-// A key that misses the picks, or is pushed out of them, can't come back, since later keys only
+// A rank that misses the picks, or is pushed out of them, can't come back, since later ranks only
 // move it further down the order. So nothing has to be remembered about it.
 
 import ./draw_laws
-import ./draw_rules { Fed, picked_keys, picked_rows, ranks_of, rows_with }
+import ./draw_rules { Fed, picked_ranks, picked_rows, ranks_of, rows_with }
 import ./picks_lemmas { has_no_excess, misses }
 import ./ranks { Rank, RankQueue }
 import ./rates { Rate, is_below_threshold }
@@ -18,14 +18,14 @@ pub type Count = Int where it >= 0
 pub type Picks<Row: Copy> {
   pub readonly size: Count,
   pub readonly rate: Rate,
-  // Each picked key's rows, in the order fed.
+  // Each picked rank's rows, in the order fed.
   groups: Map<Rank, List<Row>> = Map(),
-  // The picked keys that the rate doesn't select.
+  // The picked ranks that the rate doesn't select.
   replaceable: RankQueue = RankQueue.new(),
   // Every row so far. Only proofs can read it, so it takes no memory.
   pub readonly fed: ProofOnly<List<Fed<Row>>> = proof_only([]),
 }
-  // A kept key has all of its rows, and every other key that was fed has missed.
+  // A kept rank has all of its rows, and every other rank that was fed has missed.
   claim every rank, rows in @groups { rows.size > 0 and identical(rows, rows_with(@fed, rank)) }
   claim every rank: Rank {
     @groups.has(rank) or rows_with(@fed, rank).size == 0 or misses(rank, @groups, @size, @rate)
@@ -41,7 +41,7 @@ pub fn Picks.new(size: Count, rate: Rate) -> Picks<Row> {
   Picks { size, rate }
 }
 
-// Takes in some rows that share a key.
+// Takes in some rows that share a rank.
 pub fn Picks.add(edit self, rank: Rank, rows: [Row]) {
   from rows
   proved require rows.size > 0
@@ -60,13 +60,13 @@ pub fn Picks.add(edit self, rank: Rank, rows: [Row]) {
     prove misses(last, @groups, @size, @rate)
   }
 
-  // A key that missed before still does.
+  // A rank that missed before still does.
   prove every other: Rank {
     if misses(other, old @groups, @size, @rate) { misses(other, @groups, @size, @rate) }
   }
 }
 
-// Whether this key would be the one to be pushed out. Its rows then needn't be copied.
+// Whether this rank would be the one to be pushed out. Its rows then needn't be copied.
 fn Picks.is_too_late(self, rank: Rank) -> Bool {
   claim result == misses(rank, @groups, @size, @rate)
 
@@ -75,7 +75,7 @@ fn Picks.is_too_late(self, rank: Rank) -> Bool {
     and @replaceable.is_all_before(rank)
 }
 
-// Takes in the other's picks. A key that missed those would have missed these too.
+// Takes in the other's picks. A rank that missed those would have missed these too.
 pub fn Picks.join(edit self, other: Picks<Row>) {
   from other
   proved require @size == other.size, @rate == other.rate
@@ -83,12 +83,12 @@ pub fn Picks.join(edit self, other: Picks<Row>) {
 
   for rank, rows in other.groups {
     invariant @size == other.size and @rate == other.rate
-    invariant every key: Rank {
+    invariant every each: Rank {
       identical(
-        rows_with(@fed, key),
-        rows_with(old @fed, key)
-          + (if other.groups.has(key) and not _rest.has(key) {
-            rows_with(other.fed, key)
+        rows_with(@fed, each),
+        rows_with(old @fed, each)
+          + (if other.groups.has(each) and not _rest.has(each) {
+            rows_with(other.fed, each)
           } else {
             []
           }),
@@ -117,11 +117,11 @@ pub fn Picks.rows(self) -> List<Row> {
   var groups = @groups.entry_list(), rows = List<Row>()
   groups.sort_with((a, b) => a.key < b.key)
 
-  spec keys = groups.map(group => group.key)
-  proof @keeps_the_picked_keys(keys)
+  spec in_order = groups.map(group => group.key)
+  proof @keeps_the_picked_ranks(in_order)
 
   for at, group in take groups {
-    invariant identical(rows, keys[..at].flat_map(rank => rows_with(@fed, rank)))
+    invariant identical(rows, in_order[..at].flat_map(rank => rows_with(@fed, rank)))
 
     rows.append(group.value)
   }
@@ -129,18 +129,19 @@ pub fn Picks.rows(self) -> List<Row> {
   rows
 }
 
+// There's one rank for each different key.
 pub fn Picks.key_count(self) -> Count {
-  claim result == picked_keys(ranks_of(@fed), @size, @rate).size
+  claim result == picked_ranks(ranks_of(@fed), @size, @rate).size
 
-  proof @keeps_the_picked_keys(@groups.keys().sorted())
+  proof @keeps_the_picked_ranks(@groups.keys().sorted())
   @groups.size
 }
 
-proof fn Picks.keeps_the_picked_keys(self, keys: [Rank]) {
-  require draw_rules.is_ascending(keys), keys.size == @groups.size
-  require every rank: Rank { keys.has(rank) == @groups.has(rank) }
+proof fn Picks.keeps_the_picked_ranks(self, in_order: [Rank]) {
+  require draw_rules.is_ascending(in_order), in_order.size == @groups.size
+  require every rank: Rank { in_order.has(rank) == @groups.has(rank) }
 
-  claim keys == picked_keys(ranks_of(@fed), @size, @rate)
+  claim in_order == picked_ranks(ranks_of(@fed), @size, @rate)
 
-  picks_lemmas.kept_keys_are_the_picks(@groups, keys, ranks_of(@fed), @size, @rate)
+  picks_lemmas.kept_ranks_are_the_picks(@groups, in_order, ranks_of(@fed), @size, @rate)
 }

@@ -1,10 +1,10 @@
-// `Picks` forgets the keys that it doesn't pick, so it can't follow the definition in
-// draw_rules.stet. This says what it can keep true, and proves that to come to the same.
+// `Picks` forgets the ranks that it doesn't pick, so it can't follow the definition in
+// draw_rules.stet. This says what it can keep true, and proves that it comes to the same.
 
-import ./draw_rules { draw_order, is_ascending, is_selected, picked_keys }
+import ./draw_rules { draw_order, is_ascending, is_selected, picked_ranks }
 import ./ranks { Rank }
 
-// Whether there's no room for this key beside the ones that are kept.
+// Whether there's no room for this rank beside the ones that are kept.
 pub spec fn misses<V>(rank: Rank, kept: Map<Rank, V>, size: Int, rate: Int) -> Bool {
   not is_selected(rank, rate)
     and kept.size >= size
@@ -15,32 +15,33 @@ pub spec fn has_no_excess<V>(kept: Map<Rank, V>, size: Int, rate: Int) -> Bool {
   kept.size <= size or every rank: Rank { not kept.has(rank) or is_selected(rank, rate) }
 }
 
-pub proof fn kept_keys_are_the_picks<V: Copy>(
+pub proof fn kept_ranks_are_the_picks<V: Copy>(
   kept: Map<Rank, V>,
-  keys: [Rank],
+  in_order: [Rank],
   ranks: [Rank],
   size: Int,
   rate: Int,
 ) {
   require size >= 0, has_no_excess(kept, size, rate)
-  require is_ascending(keys),
-    keys.size == kept.size,
-    every rank: Rank { keys.has(rank) == kept.has(rank) }
-  require every rank in keys { ranks.has(rank) }
+  require is_ascending(in_order),
+    in_order.size == kept.size,
+    every rank: Rank { in_order.has(rank) == kept.has(rank) }
+  require every rank in in_order { ranks.has(rank) }
   require every rank in ranks { kept.has(rank) or misses(rank, kept, size, rate) }
 
-  claim keys == picked_keys(ranks, size, rate)
+  claim in_order == picked_ranks(ranks, size, rate)
 
   order = draw_order(ranks)
-  lowest_keys_come_first(keys, order)
+  lowest_ranks_come_first(in_order, order)
   first = min(size, order.size)
-  prove every at in keys.size..order.size { misses(order[at], kept, size, rate) }
+  prove every at in in_order.size..order.size { misses(order[at], kept, size, rate) }
 
-  prove order[keys.size..].filter(rank => is_selected(rank, rate)) == []
-  prove order[first..keys.size].filter(rank => is_selected(rank, rate)) == order[first..keys.size]
+  prove order[in_order.size..].filter(rank => is_selected(rank, rate)) == []
+  prove order[first..in_order.size].filter(rank => is_selected(rank, rate))
+    == order[first..in_order.size]
 }
 
-proof fn lowest_keys_come_first(kept: [Rank], order: [Rank]) {
+proof fn lowest_ranks_come_first(kept: [Rank], order: [Rank]) {
   require is_ascending(kept), is_ascending(order), every rank in kept { order.has(rank) }
   require every rank in order {
     kept.has(rank) or every other in kept { other < rank }
@@ -50,10 +51,10 @@ proof fn lowest_keys_come_first(kept: [Rank], order: [Rank]) {
 
   claim kept.is_prefix_of(order)
 
-  if kept.size > 0 { lowest_keys_come_first(kept[1..], order[1..]) }
+  if kept.size > 0 { lowest_ranks_come_first(kept[1..], order[1..]) }
 }
 
-// A key that missed another draw's picks misses ours too, once we've been offered all of those.
+// A rank that missed another draw's picks misses ours too, once we've been offered all of those.
 pub proof fn a_miss_carries_over<V: Copy>(
   rank: Rank,
   theirs: Map<Rank, V>,
@@ -62,13 +63,13 @@ pub proof fn a_miss_carries_over<V: Copy>(
   rate: Int,
 ) {
   require misses(rank, theirs, size, rate), has_no_excess(ours, size, rate)
-  require every key: Rank {
-    not theirs.has(key) or ours.has(key) or misses(key, ours, size, rate)
+  require every other: Rank {
+    not theirs.has(other) or ours.has(other) or misses(other, ours, size, rate)
   }
 
   claim misses(rank, ours, size, rate)
 
-  if every key in theirs.keys() { ours.has(key) } {
-    pigeonhole(theirs.keys(), key => key, ours.keys())
+  if every other in theirs.keys() { ours.has(other) } {
+    pigeonhole(theirs.keys(), each => each, ours.keys())
   }
 }

@@ -1,6 +1,7 @@
-// The draw order, and a queue that finds the last of some keys in it.
+// The draw order, and a queue that finds the last of some ranks in it.
 
-// A key's place in the draw order, which is by `hash` and then by `encoded`.
+// A key's place in the draw order, which is by `hash` and then by `encoded`. Each different key has
+// a rank of its own, even if its hash is another's.
 pub data Rank { hash: u64, encoded: List<u8> }
 
 Rank is Ordered
@@ -21,7 +22,7 @@ pub spec fn RankQueue.has(self, rank: Rank) -> Bool {
   @heap.items().has(rank)
 }
 
-// Whether this is the queue's last key, or is none and the queue is empty.
+// Whether this is the queue's last rank, or is none and the queue is empty.
 pub spec fn RankQueue.ends_with(self, last: Rank?) -> Bool {
   if last is some(rank) {
     @has(rank) and every other: Rank { not (@has(other) and rank < other) }
@@ -50,7 +51,7 @@ pub fn RankQueue.pop_last(edit self) -> Rank? {
   @heap.pop(is_later)
 }
 
-// Whether every key in the queue comes before this one.
+// Whether every rank in the queue comes before this one.
 pub fn RankQueue.is_all_before(self, rank: Rank) -> Bool {
   claim result == every other: Rank { not @has(other) or other < rank }
 

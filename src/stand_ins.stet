@@ -1,15 +1,15 @@
 // Why a worker's picked rows can stand in for all that it was fed. Only proofs use this.
 
 import ./draw_laws
-import ./draw_rules { Fed, is_ascending, picked_keys, picked_rows, ranks_of, rows_with }
+import ./draw_rules { Fed, is_ascending, picked_ranks, picked_rows, ranks_of, rows_with }
 import ./ranks { Rank }
 
-// Whether `few` has no key that `all` lacks, and has every row of the keys that `all` picks.
+// Whether `few` has no rank that `all` lacks, and has every row of the ranks that `all` picks.
 pub spec fn stands_in<Row: Copy>(few: [Fed<Row>], all: [Fed<Row>], size: Int, rate: Int) -> Bool {
   require size >= 0
 
   (every rank in ranks_of(few) { ranks_of(all).has(rank) })
-    and every rank in picked_keys(ranks_of(all), size, rate) {
+    and every rank in picked_ranks(ranks_of(all), size, rate) {
       identical(rows_with(few, rank), rows_with(all, rank))
     }
 }
@@ -22,12 +22,12 @@ pub proof fn a_stand_in_has_the_same_picks<Row: Copy>(
 ) {
   require size >= 0, stands_in(few, all, size, rate)
 
-  claim picked_keys(ranks_of(few), size, rate) == picked_keys(ranks_of(all), size, rate)
+  claim picked_ranks(ranks_of(few), size, rate) == picked_ranks(ranks_of(all), size, rate)
   claim identical(picked_rows(few, size, rate), picked_rows(all, size, rate))
 
-  draw_laws.fed_keys_have_rows(few)
-  draw_laws.fed_keys_have_rows(all)
-  draw_laws.keys_that_miss_change_nothing(ranks_of(few), ranks_of(all), size, rate)
+  draw_laws.fed_ranks_have_rows(few)
+  draw_laws.fed_ranks_have_rows(all)
+  draw_laws.ranks_that_miss_change_nothing(ranks_of(few), ranks_of(all), size, rate)
 }
 
 pub proof fn stand_ins_add_up<Row: Copy>(
@@ -48,7 +48,7 @@ pub proof fn stand_ins_add_up<Row: Copy>(
   no_picked_row_is_lost(next_few, next_all, ranks_of(all + next_all), size, rate)
 }
 
-// Every key that the whole picks has all of one part's rows in that part's stand-in.
+// Every rank that the whole picks has all of one part's rows in that part's stand-in.
 proof fn no_picked_row_is_lost<Row: Copy>(
   few: [Fed<Row>],
   part: [Fed<Row>],
@@ -59,44 +59,44 @@ proof fn no_picked_row_is_lost<Row: Copy>(
   require size >= 0, stands_in(few, part, size, rate)
   require every rank in ranks_of(part) { whole.has(rank) }
 
-  claim every rank in picked_keys(whole, size, rate) {
+  claim every rank in picked_ranks(whole, size, rate) {
     identical(rows_with(few, rank), rows_with(part, rank))
   } by {
-    draw_laws.fed_keys_have_rows(few)
-    draw_laws.fed_keys_have_rows(part)
+    draw_laws.fed_ranks_have_rows(few)
+    draw_laws.fed_ranks_have_rows(part)
     if ranks_of(part).has(rank) {
       draw_laws.a_pick_is_picked_from_fewer(rank, ranks_of(part), whole, size, rate)
     }
   }
 }
 
-// What was fed of these keys, key by key.
-spec fn fed_with<Row: Copy>(fed: [Fed<Row>], keys: [Rank]) -> [Fed<Row>] {
-  keys.flat_map(rank => fed.filter(each => each.rank == rank))
+// What was fed of these ranks, rank by rank.
+spec fn fed_with<Row: Copy>(fed: [Fed<Row>], ranks: [Rank]) -> [Fed<Row>] {
+  ranks.flat_map(rank => fed.filter(each => each.rank == rank))
 }
 
-proof fn fed_with_keeps_rows<Row: Copy>(fed: [Fed<Row>], keys: [Rank]) {
-  require is_ascending(keys)
-  decreases keys.size
+proof fn fed_with_keeps_rows<Row: Copy>(fed: [Fed<Row>], ranks: [Rank]) {
+  require is_ascending(ranks)
+  decreases ranks.size
 
-  claim every each in fed_with(fed, keys) {
+  claim every each in fed_with(fed, ranks) {
     any other in fed { identical(each, other) }
   }
 
   claim identical(
-    fed_with(fed, keys).map(each => each.row),
-    keys.flat_map(rank => rows_with(fed, rank)),
+    fed_with(fed, ranks).map(each => each.row),
+    ranks.flat_map(rank => rows_with(fed, rank)),
   )
   claim every rank: Rank {
     identical(
-      rows_with(fed_with(fed, keys), rank),
-      if keys.has(rank) { rows_with(fed, rank) } else { [] },
+      rows_with(fed_with(fed, ranks), rank),
+      if ranks.has(rank) { rows_with(fed, rank) } else { [] },
     )
   }
 
-  // The last key adds its own rows, and none to any other key.
-  if keys.last() is some(last) {
-    others = keys[..keys.size - 1]
+  // The last rank adds its own rows, and none to any other rank.
+  if ranks.last() is some(last) {
+    others = ranks[..ranks.size - 1]
     group = fed.filter(each => each.rank == last)
     fed_with_keeps_rows(fed, others)
     prove identical(group, rows_with(fed, last).map(row => Fed { rank: last, row }))
@@ -104,7 +104,7 @@ proof fn fed_with_keeps_rows<Row: Copy>(fed: [Fed<Row>], keys: [Rank]) {
   }
 }
 
-// `few` is a draw's picked rows, fed again with the keys that they had.
+// `few` is a draw's picked rows, fed again with the ranks that they had.
 pub proof fn picked_rows_stand_in<Row: Copy>(
   few: [Fed<Row>],
   all: [Fed<Row>],
@@ -120,8 +120,8 @@ pub proof fn picked_rows_stand_in<Row: Copy>(
 
   claim stands_in(few, all, size, rate)
 
-  keys = picked_keys(ranks_of(all), size, rate)
+  picks = picked_ranks(ranks_of(all), size, rate)
   draw_laws.picks_are_the_lowest(ranks_of(all), size, rate)
-  fed_with_keeps_rows(all, keys)
-  prove identical(few, fed_with(all, keys))
+  fed_with_keeps_rows(all, picks)
+  prove identical(few, fed_with(all, picks))
 }
