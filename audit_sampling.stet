@@ -80,7 +80,9 @@ pub fn Secret.from_bytes(bytes: [u8]) -> Secret fails InvalidSecret {
   Secret { bytes: Hidden(array) }
 }
 
-// Reads a secret from 32 hex digits in either case, and ignores whitespace around them.
+// Reads a secret from 32 hex digits in either case, and ignores ASCII whitespace around them. It
+// refuses text that isn't pairs of hex digits, then any other number of digits, and then digits
+// whose 16 bytes are all the same.
 pub fn Secret.from_hex(text: Str) -> Secret fails InvalidSecret {
   spec digits = text.trim().bytes
 
@@ -103,10 +105,16 @@ fn Secret.hash(self, encoded: [u8]) -> u64 {
   siphash.siphash(@opened(), encoded)
 }
 
-fn Secret.is_same_as(self, other: Secret) -> Bool { @opened() == other.opened() }
+// Returns a key's place in the draw order under this secret.
+fn Secret.rank(self, key: [Field]) -> Rank {
+  claim result.encoded == keys.encoding(key)
+  claim result.hash == siphash.siphash_spec(@opened()[..], keys.encoding(key), 2, 4)
 
-// Room for most keys, so that their buffer needn't grow. It isn't a limit.
-const typical_key_size = 128
+  encoded = encode(key)
+  Rank { hash: @hash(encoded), encoded }
+}
+
+fn Secret.is_same_as(self, other: Secret) -> Bool { @opened() == other.opened() }
 
 // The share of rows to select, from 0 to 1,000,000 parts per million. Check a number from outside
 // with `Rate.of`.
@@ -120,6 +128,9 @@ pub fn Sampler.new(take secret: Secret, rate: Rate) -> Sampler {
 
   Sampler { secret, rate }
 }
+
+// Room for most keys, so that their buffer needn't grow. It isn't a limit.
+const typical_key_size = 128
 
 // Whether the row with this key is in the sample.
 pub fn Sampler.selects(self, key: [Field]) -> Bool {
@@ -159,6 +170,8 @@ pub fn Sampler.sample<Row: Copy, E>(
     result.seen == rows.size and result.chosen == result.rows.size
   }
 
+  // A caller can't prove this from the general claim. That one's filter calls `selects`, which
+  // could run out of memory, so a proof can't suppose that it returns true for every row.
   claim if succeeds and @rate == 1_000_000 { identical(result.rows, rows) }
 
   var scratch = List<u8>(), selected = List<Row>()
@@ -289,12 +302,4 @@ pub fn Draw.picked(self) -> Picked<Row> {
 
   rows = @picks.rows()
   Picked { seen: @seen, chosen: rows.size, keys: @picks.key_count(), rows }
-}
-
-fn Secret.rank(self, key: [Field]) -> Rank {
-  claim result.encoded == keys.encoding(key)
-  claim result.hash == siphash.siphash_spec(@opened()[..], keys.encoding(key), 2, 4)
-
-  encoded = encode(key)
-  Rank { hash: @hash(encoded), encoded }
 }
