@@ -48,10 +48,10 @@ pub fn Picks.add(edit self, rank: Rank, rows: [Row]) {
   claim @size == old @size and @rate == old @rate
   claim identical(@fed, old @fed + rows.map(row => Fed { rank, row }))
 
-  is_too_late = @is_too_late(rank)
+  has_missed = @misses(rank)
   proof draw_laws.rows_with_more(@fed, rank, rows)
   @fed = proof_only(@fed + rows.map(row => Fed { rank, row }))
-  if is_too_late { return }
+  if has_missed { return }
 
   if not @groups.has(rank) and not is_below_threshold(rank.hash, @rate) { @replaceable.push(rank) }
   @groups.get_or_insert(rank, []).extend(rows)
@@ -66,8 +66,8 @@ pub fn Picks.add(edit self, rank: Rank, rows: [Row]) {
   }
 }
 
-// Whether this rank would be the one to be pushed out. Its rows then needn't be copied.
-fn Picks.is_too_late(self, rank: Rank) -> Bool {
+// Whether this rank misses the picks, as they are now. Its rows then needn't be copied.
+fn Picks.misses(self, rank: Rank) -> Bool {
   claim result == misses(rank, @groups, @size, @rate)
 
   @groups.size >= @size
