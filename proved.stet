@@ -360,7 +360,14 @@ fn signed_sample_of(sampler: Sampler, rows: [Row]) -> Sample<Row> {
   sampler.sample(rows, row => as_signed(row.key))
 }
 
-fn draw_of(secret: SecretBytes, size: Count, rate: Rate, rows: [Row]) -> Draw<Row> {
+// `key_of` may write a row's key in any way that encodes the same.
+fn draw_by(
+  secret: SecretBytes,
+  size: Count,
+  rate: Rate,
+  rows: [Row],
+  key_of: pure fn(Row) -> List<Field>,
+) -> Draw<Row> {
   // Each row is ranked as README.md says, from the caller's own bytes.
   claim succeeds and result.fed().size == rows.size and every at, fed in result.fed() {
     identical(fed.row, rows[at])
@@ -369,20 +376,16 @@ fn draw_of(secret: SecretBytes, size: Count, rate: Rate, rows: [Row]) -> Draw<Ro
   }
 
   var draw = Draw<Row>.new(Secret.from_bytes(secret), size, rate)
-  draw.feed(rows, row => row.key)
+  draw.feed(rows, key_of)
   draw
 }
 
-fn signed_draw_of(secret: SecretBytes, size: Count, rate: Rate, rows: [Row]) -> Draw<Row> {
-  claim succeeds and result.fed().size == rows.size and every at, fed in result.fed() {
-    identical(fed.row, rows[at])
-      and fed.rank.encoded == keys.encoding(rows[at].key)
-      and fed.rank.hash == siphash.siphash_spec(secret[..], keys.encoding(rows[at].key), 2, 4)
-  }
+fn draw_of(secret: SecretBytes, size: Count, rate: Rate, rows: [Row]) -> Draw<Row> {
+  draw_by(secret, size, rate, rows, row => row.key)
+}
 
-  var draw = Draw<Row>.new(Secret.from_bytes(secret), size, rate)
-  draw.feed(rows, row => as_signed(row.key))
-  draw
+fn signed_draw_of(secret: SecretBytes, size: Count, rate: Rate, rows: [Row]) -> Draw<Row> {
+  draw_by(secret, size, rate, rows, row => as_signed(row.key))
 }
 
 fn fed_in_two(secret: SecretBytes, size: Count, rate: Rate, a: [Row], b: [Row]) -> Draw<Row> {
