@@ -20,22 +20,6 @@ pub proof fn different_keys_get_different_bytes(a: [Field], b: [Field]) {
   keys.encoding_is_injective(a, b)
 }
 
-// Rows count as one key just when their keys are the same, even if other keys have the same hash.
-pub proof fn only_equal_keys_share_a_rank(
-  secret: SecretBytes,
-  size: Count,
-  rate: Rate,
-  a: Row,
-  b: Row,
-) {
-  spec fed = draw_of(secret, size, rate, [a, b]).fed()
-
-  claim (fed[0].rank == fed[1].rank) == is_same_key(a.key, b.key)
-
-  keys.encoding_is_injective(a.key, b.key)
-  keys.same_keys_encode_alike(a.key, b.key)
-}
-
 // Signed and unsigned numbers.
 
 // This doesn't rest on `is_same_key`, so a slip there can't let an ID borrow another's fate.
@@ -75,6 +59,22 @@ pub proof fn a_draw_picks_the_same_rows_signed_or_unsigned(
   claim identical(signed.picked(), as_given.picked())
 
   prove identical(signed.fed(), as_given.fed())
+}
+
+// Rows count as one key just when their keys are the same, even if other keys have the same hash.
+pub proof fn only_equal_keys_share_a_rank(
+  secret: SecretBytes,
+  size: Count,
+  rate: Rate,
+  a: Row,
+  b: Row,
+) {
+  spec fed = draw_of(secret, size, rate, [a, b]).fed()
+
+  claim (fed[0].rank == fed[1].rank) == is_same_key(a.key, b.key)
+
+  keys.encoding_is_injective(a.key, b.key)
+  keys.same_keys_encode_alike(a.key, b.key)
 }
 
 // Secrets. Which ones are accepted is claimed on `Secret.from_bytes` and `Secret.from_hex`.
@@ -154,7 +154,11 @@ pub proof fn a_batch_agrees_with_single_checks(secret: Secret, rate: Rate, rows:
 
 // A producer can't hide a row from the audit by spoiling its key. Whatever the secret and the rate,
 // the batch fails with the first such row's error, and a batch with no such row succeeds.
-pub fn sample_raw(sampler: Sampler, rows: [RawRow]) -> Sample<RawRow> fails Unreadable {
+//
+// This law is an ordinary function because only a call from code gets `sample`'s own claims proved
+// for a `key_of` that can fail. A call in a claim doesn't.
+pub fn the_first_bad_row_fails_a_batch(sampler: Sampler, rows: [RawRow]) -> Sample<RawRow>
+    fails Unreadable {
   from rows
   claim if rows.find_where(row => row.key is none) is some(at) {
     fails Unreadable(error) and error.payload == rows[at].payload
@@ -166,7 +170,8 @@ pub fn sample_raw(sampler: Sampler, rows: [RawRow]) -> Sample<RawRow> fails Unre
   sampler.sample(rows, raw_key)
 }
 
-// Draws. Just what one picks is claimed on `Draw.feed`, `Draw.join` and `Draw.picked`.
+// Draws. Exactly what one picks is claimed on `Draw.feed`, `Draw.join` and `Draw.picked`, and how
+// it ranks each row on `draw_by`.
 
 // A draw invents no row, loses none that a sampler would select, and never parts two rows that
 // share a key.
@@ -279,6 +284,8 @@ pub proof fn batching_and_joining_change_nothing(
 
 // Puts any number of workers' shares together in both of README.md's ways: by joining their draws,
 // and by feeding their picked rows to a new draw and adding up the rows that they saw.
+//
+// This law is an ordinary function because it edits draws in a loop, which a claim can't do.
 pub fn feeding_the_picked_rows_is_like_joining(
   secret: SecretBytes,
   size: Count,
@@ -315,7 +322,9 @@ pub fn feeding_the_picked_rows_is_like_joining(
   (by_joins.picked(), Picked { ..by_rows.picked(), seen })
 }
 
-pub fn feed_raw(edit draw: Draw<RawRow>, rows: [RawRow]) fails Unreadable {
+// This law is an ordinary function because `feed` edits the draw, which a claim's calls can't do.
+pub fn a_bad_row_fails_a_feed_and_changes_nothing(edit draw: Draw<RawRow>, rows: [RawRow])
+    fails Unreadable {
   from rows
   require draw.seen <= Int.max_value() - rows.size
   claim if rows.find_where(row => row.key is none) is some(at) {
@@ -360,7 +369,7 @@ fn signed_sample_of(sampler: Sampler, rows: [Row]) -> Sample<Row> {
   sampler.sample(rows, row => as_signed(row.key))
 }
 
-// `key_of` may write a row's key in any way that encodes the same.
+// The claim is proved for each `key_of` below, since each writes a key that encodes as `row.key`.
 fn draw_by(
   secret: SecretBytes,
   size: Count,
