@@ -2,6 +2,7 @@
 // code is proved to agree with this, and never runs it.
 //
 // Each different key has its own `Rank`, so README.md's rules about keys are about ranks here.
+// Ranks are ordered by their keys' hashes, and then by their encoded bytes.
 
 import ./ranks { Rank }
 
