@@ -4,11 +4,11 @@
 
 enter_user_project
 
-# Each example goes in a file that's named for the heading above it.
-mkdir "$work/examples"
-awk -v folder="$work/examples" '
-  /^```/ { is_example = ($0 == "```stet"); next }
-  is_example { print >(folder "/" heading); next }
+# Each example, and any output that's shown for it, goes in a file that's named for their heading.
+mkdir "$work/examples" "$work/outputs"
+awk -v work="$work" '
+  /^```/ { folder = ($0 == "```stet") ? "examples" : ($0 == "```text") ? "outputs" : ""; next }
+  folder { print >(work "/" folder "/" heading); next }
   /^#+ / { heading = $0; sub(/^#+ /, "", heading) }
 ' "$package/README.md"
 
@@ -19,18 +19,29 @@ runs() {
   run_program "$heading"
 }
 
+# The last example has to have printed exactly what README.md says.
+printed_as_shown() {
+  [ -f "$work/outputs/$heading" ] || fail "README.md shows no output: $heading"
+  printed "$(cat "$work/outputs/$heading")" "$heading"
+}
+
 # The last example has to be this file's code, apart from its imports. Its tests are beside the file.
 is_same_as() {
   grep -v '^import ' src/main.stet >"$work/shown"
   grep -v '^import ' "$package/$1" | capture diff "$work/shown" - || fail "isn't $1: $heading"
 }
 
+AUDIT_SECRET=$(sed -n 's/^ *AUDIT_SECRET=\([0-9a-f]*\) stet run$/\1/p' "$package/README.md")
+export AUDIT_SECRET
+runs 'Running an audit'
+printed_as_shown
+
 runs 'Checking that keys are unique'
-printed 'eu 2 is repeated' "$heading"
+printed_as_shown
 is_same_as demo/unique_keys.stet
 
 runs 'Drawing with several workers'
-printed 'chose 60 of 6000' "$heading"
+printed_as_shown
 is_same_as demo/workers.stet
 
 # Every other example has to run too, including any that's added later.
