@@ -221,9 +221,6 @@ proof fn rows_of_ranks<Row: Copy + Equal>(fed: [Fed<Row>], ranks: [Rank], row: R
 
   if ranks.last() is some(last) {
     rows_of_ranks(fed, ranks[..ranks.size - 1], row)
-    prove rows_with(fed, last).has(row)
-        == any each in fed { each.row == row and each.rank == last } by {
-      unfold rows_with(fed, last)
-    }
+    prove rows_with(fed, last).has(row) == any each in fed { each.row == row and each.rank == last }
   }
 }

@@ -25,8 +25,6 @@ pub proof fn a_stand_in_has_the_same_picks<Row: Copy>(
   claim picked_ranks(ranks_of(few), size, rate) == picked_ranks(ranks_of(all), size, rate)
   claim identical(picked_rows(few, size, rate), picked_rows(all, size, rate))
 
-  draw_laws.fed_ranks_have_rows(few)
-  draw_laws.fed_ranks_have_rows(all)
   draw_laws.ranks_that_miss_change_nothing(ranks_of(few), ranks_of(all), size, rate)
 }
 
