@@ -25,7 +25,7 @@ printed_as_shown() {
   printed "$(cat "$work/outputs/$heading")" "$heading"
 }
 
-# The last example has to be this file's code, apart from its imports. Its tests are beside the file.
+# The last example has to be this file's code, apart from its imports. That file has its tests.
 is_same_as() {
   grep -v '^import ' src/main.stet >"$work/shown"
   grep -v '^import ' "$package/$1" | capture diff "$work/shown" - || fail "isn't $1: $heading"
